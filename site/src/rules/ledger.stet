@@ -1,0 +1,78 @@
+// The accounts: how much rock met each fate, at one cut-off.
+import ./parcel { Destination, Fate, Parcel }
+import ./rock { Grade, Rock }
+
+pub data Ledger {
+  ore_milled: Rock = Rock {},
+  waste_dumped: Rock = Rock {},
+  lost_by_plan: Rock = Rock {},
+  lost_by_digging: Rock = Rock {},
+  waste_by_plan: Rock = Rock {},
+  waste_by_digging: Rock = Rock {},
+  ore_rescued: Rock = Rock {},
+  waste_avoided: Rock = Rock {},
+  not_dug: Rock = Rock {},
+}
+
+pub fn Ledger.of(self, fate: Fate) -> edit Rock {
+  match fate {
+    :ore_milled => @ore_milled
+    :waste_dumped => @waste_dumped
+    :lost_by_plan => @lost_by_plan
+    :lost_by_digging => @lost_by_digging
+    :waste_by_plan => @waste_by_plan
+    :waste_by_digging => @waste_by_digging
+    :ore_rescued => @ore_rescued
+    :waste_avoided => @waste_avoided
+    :not_dug => @not_dug
+  }
+}
+
+// Whether `rock` has just the tonnes and the gold of the parcels that pass a test.
+pub spec fn holds(rock: Rock, parcels: [Parcel], counts: fn(Parcel) -> Bool) -> Bool {
+  rock.tonnes == parcels.sum(p => if counts(p) { p.tonnes } else { 0 })
+    and rock.gold == parcels.sum(p => if counts(p) { p.tonnes * p.grade } else { 0 })
+}
+
+pub fn tally(parcels: [Parcel], cutoff: Grade) -> Ledger {
+  claim every fate: Fate { holds(result.of(fate), parcels, p => p.fate(cutoff) == fate) }
+
+  var ledger = Ledger {}
+  for parcel in parcels {
+    edit rock = ledger.of(parcel.fate(cutoff))
+    rock = rock.plus(parcel.rock())
+  }
+
+  ledger
+}
+
+pub fn Ledger.lost_ore(self) -> Rock { @lost_by_plan.plus(@lost_by_digging) }
+pub fn Ledger.milled_waste(self) -> Rock { @waste_by_plan.plus(@waste_by_digging) }
+pub fn Ledger.milled(self) -> Rock { @ore_milled.plus(@ore_rescued).plus(@milled_waste()) }
+pub fn Ledger.dumped(self) -> Rock { @waste_dumped.plus(@waste_avoided).plus(@lost_ore()) }
+pub fn Ledger.dug(self) -> Rock { @milled().plus(@dumped()) }
+pub fn Ledger.dug_ore(self) -> Rock { @ore_milled.plus(@ore_rescued).plus(@lost_ore()) }
+
+// What the mill would have received from the same ground, had every line been followed exactly.
+pub fn Ledger.planned_feed(self) -> Rock {
+  @ore_milled.plus(@lost_by_digging).plus(@waste_by_plan).plus(@waste_avoided)
+}
+
+// These claims go by the parcels' own facts, and not by their fates. Every dug tonne is at the mill
+// or on the dump, and no cut-off moves one.
+pub proof fn every_tonne_is_somewhere(parcels: [Parcel], cutoff: Grade) {
+  spec ledger = tally(parcels, cutoff)
+  claim holds(ledger.milled(), parcels, p => p.sent_to() == some(:mill))
+  claim holds(ledger.dumped(), parcels, p => p.sent_to() == some(:dump))
+  claim holds(ledger.dug(), parcels, p => p.is_dug())
+  claim holds(ledger.not_dug, parcels, p => not p.is_dug())
+}
+
+// Only rock that was hauled somewhere counts as lost, as unwanted or as planned for the mill.
+pub proof fn only_dug_rock_is_judged(parcels: [Parcel], cutoff: Grade) {
+  spec ledger = tally(parcels, cutoff)
+  claim holds(ledger.lost_ore(), parcels, p => p.grade >= cutoff and p.sent_to() == some(:dump))
+  claim holds(ledger.milled_waste(), parcels, p => p.grade < cutoff and p.sent_to() == some(:mill))
+  claim holds(ledger.dug_ore(), parcels, p => p.grade >= cutoff and p.is_dug())
+  claim holds(ledger.planned_feed(), parcels, p => p.planned == :mill and p.is_dug())
+}
