@@ -33,7 +33,7 @@ pub proof fn blend_lies_between(poor: Rock, rich: Rock, low: Grade, high: Grade)
   claim if poor.plus(rich).grade() is some(grade) { low <= grade <= high }
 }
 
-// Shares out whole tonnes in proportion to the areas. What one share loses by rounding down is
+// Shares out whole tonnes in proportion to the areas. What one share gains or loses by rounding is
 // carried into the next, so none goes missing.
 pub fn share_out(tonnes: Tonnes, areas: [Size]) -> List<Tonnes> {
   require areas.sum() > 0
@@ -45,9 +45,13 @@ pub fn share_out(tonnes: Tonnes, areas: [Size]) -> List<Tonnes> {
   }
 
   whole: Int = areas.sum()
-  var shares = List<Tonnes>(), carry = 0
+
+  // Starting from half a tonne rounds to the nearest. Rounding down would favour the last share.
+  half = whole / 2
+  var shares = List<Tonnes>(), carry = half
   for at, area in areas {
-    invariant 0 <= carry < whole and shares.sum() * whole + carry == tonnes * areas[..at].sum()
+    invariant 0 <= carry < whole
+    invariant shares.sum() * whole + carry == tonnes * areas[..at].sum() + half
 
     due = tonnes * area + carry
     shares.push(due / whole)

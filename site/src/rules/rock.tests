@@ -14,7 +14,11 @@ test "a grade is rounded to the nearest hundredth, and a half goes up" {
 test "no rock has no grade" { expect Rock {}.grade() is none }
 
 test "shares that don't come out even still add up" {
-  expect share_out(100, [1, 1, 1]) == [33, 33, 34]
+  expect share_out(100, [1, 1, 1]) == [33, 34, 33]
   expect share_out(675, [0, 20, 5]) == [0, 540, 135]
   expect share_out(0, [3, 4]) == [0, 0]
+}
+
+test "rounding favours neither the first share nor the last" {
+  expect share_out(10, [29, 71]) == [3, 7] and share_out(10, [71, 29]) == [7, 3]
 }
