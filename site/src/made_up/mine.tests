@@ -1,0 +1,58 @@
+import ../rules/block { parcels_of, side }
+import ../rules/geometry { Point, Polygon }
+import ../rules/ledger { tally }
+
+test "the last level is part dug, and the others are finished" {
+  undug = Mine(page_seed).benches.map(bench => bench.blocks.count(block => block.dig is none))
+  expect undug[0] == 0 and undug[1] == 0 and undug[2] == 0 and undug[3] > 50
+}
+
+test "no block is dug before the one that's on top of it" {
+  blocks = Mine(page_seed).blocks()
+  days = Map.of(blocks, block => (block.place, block.dig?.day else 99))
+  for block in blocks {
+    if block.place.level == :first { continue }
+    above = Place { ..block.place, level: Level.all[Int(block.place.level) - 1] }
+    expect (days.get(above) else panic("the pit overhangs")) < (block.dig?.day else 99)
+  }
+}
+
+test "the mill receives poorer rock than was planned" {
+  ledger = tally(parcels_of(Mine(page_seed).blocks(), last_day), 80)
+  expect (ledger.milled().grade() else 0) + 10 < (ledger.planned_feed().grade() else 0)
+}
+
+test "every line is inside the pit" {
+  for bench in Mine(page_seed).benches {
+    places = Set.of(bench.blocks.map(block => block.place))
+    for outline in bench.lines.planned + bench.lines.surveyed {
+      expect outline.corners.all(
+        corner => Place.at(bench.level, corner) is some(at) and places.has(at)
+      )
+    }
+  }
+}
+
+// The area inside an outline, from its corners alone and with no blocks involved.
+fn enclosed(outlines: [Polygon]) -> F64 {
+  var total = 0.0
+  for outline in outlines { total += outline.area() }
+  total
+}
+
+test "the pieces inside the lines add up to the area that the lines enclose" {
+  for bench in Mine(page_seed).benches {
+    var planned = 0.0, surveyed = 0.0
+    for block in bench.blocks {
+      for piece in block.pieces {
+        area = side * side * F64(piece.tonnes) / F64(block.tonnes)
+        if piece.patch.planned == :mill { planned += area }
+        if piece.patch.surveyed == :mill { surveyed += area }
+      }
+    }
+
+    // A tonne is about 0.04 square metres, and each piece is rounded to one.
+    expect planned.is_near(enclosed(bench.lines.planned), 0.5)
+    expect surveyed.is_near(enclosed(bench.lines.surveyed), 0.5)
+  }
+}
