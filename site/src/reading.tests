@@ -1,0 +1,98 @@
+// Helpers for the page tests: reading figures and drawings back, and a plain model of the accounts
+// that shares none of the ledger's code.
+import test_tabs { BrowserTab, css }
+import ./made_up/mine { Mine, page_seed }
+import ./rules/geometry { Point, Polygon }
+import ./rules/parcel { Destination }
+
+// One piece of a block, as a row in a spreadsheet would have it.
+pub data Entry {
+  block: Text,
+  level: Int,
+  day: Int,
+  shift: Text,
+  excavator: Text,
+  tonnes: Int,
+  grade: Int,
+  area: F64,
+  is_planned: Bool,
+  is_milled: Bool,
+}
+
+// Rock that has never been dug is given this day.
+pub const never_dug = 99
+
+pub fn entries() -> List<Entry> {
+  Mine(page_seed).blocks().flat_map(block => block.pieces.map(piece => Entry {
+    block: block.place.name(),
+    level: block.place.level.elevation,
+    day: block.dig?.day else never_dug,
+    shift: block.dig?.shift.name else "",
+    excavator: block.dig?.excavator.name else "",
+    tonnes: piece.tonnes,
+    grade: block.grade,
+    area: area_of(piece.patch.shards),
+    is_planned: piece.patch.planned == Destination.mill,
+    is_milled: piece.patch.surveyed == Destination.mill,
+  }))
+}
+
+pub fn dug_entries(day: Int = 15) -> List<Entry> { entries().filter(entry => entry.day <= day) }
+
+// The name of an entry's fate, as the page's classes spell it.
+pub fn Entry.verdict(self, cutoff: Int) -> Str {
+  is_on_line = @is_planned == @is_milled
+  if @grade >= cutoff {
+    if @is_milled {
+      return if is_on_line { "ore_milled" } else { "ore_rescued" }
+    }
+
+    return if is_on_line { "lost_by_plan" } else { "lost_by_digging" }
+  }
+
+  if @is_milled {
+    return if is_on_line { "waste_by_plan" } else { "waste_by_digging" }
+  }
+
+  if is_on_line { "waste_dumped" } else { "waste_avoided" }
+}
+
+pub const mistakes: List<Text> = [
+  "lost_by_plan", "lost_by_digging", "waste_by_plan", "waste_by_digging",
+]
+
+pub fn area_of(polygons: [Polygon]) -> F64 {
+  var total = 0.0
+  for polygon in polygons { total += polygon.area() }
+  total
+}
+
+pub fn total_area(all: [Entry]) -> F64 {
+  var total = 0.0
+  for entry in all { total += entry.area }
+  total
+}
+
+pub fn number(text: Str) -> F64 { text.to_float() else panic("'{text}' isn't a number") }
+
+// The polygons that an SVG path draws.
+pub fn drawn(tab: BrowserTab, selector: Str) -> List<Polygon> {
+  path = tab.attribute(css(selector), "d") else panic("{selector} has no path")
+  var polygons = List<Polygon>()
+  for outline in path.replace("Z", "").split('M') {
+    if outline.is_empty() { continue }
+    corners = outline.split('L').list().map(pair => {
+      (x, y) = pair.cut(',')
+      Point { x: number(x), y: number(y else "") }
+    })
+
+    polygons.push(Polygon { corners })
+  }
+
+  polygons
+}
+
+// A path's corners are rounded to a centimetre, so its area is a little out.
+pub fn covers(tab: BrowserTab, selector: Str, expected: [Entry]) -> Bool {
+  area_of(drawn(tab, selector)).is_near(total_area(expected), 0.5)
+}

@@ -1,0 +1,17 @@
+.bench { position: relative; margin: 0; }
+.bench svg { display: block; width: 100%; }
+
+figcaption {
+  position: absolute;
+  font-size: 0.8125rem;
+  font-weight: 600;
+}
+
+.rock { fill: var(--fate); }
+.rock.fate-not_dug { fill: url(#hatch); }
+.hatch-ground { fill: var(--card); }
+.hatching { fill: var(--hatching); }
+.grid, .planned, .surveyed { fill: none; stroke-linejoin: round; }
+.grid { stroke: var(--card); stroke-opacity: 0.55; stroke-width: 0.16; }
+.planned { stroke: var(--foreground); stroke-width: 0.32; stroke-dasharray: 1.2 0.8; }
+.surveyed { stroke: var(--foreground); stroke-width: 0.28; }

@@ -1,0 +1,28 @@
+.plan { container-type: inline-size; }
+
+.benches {
+  display: grid;
+  width: 100cqw;
+  grid-template-columns: 1fr 1fr;
+  background: var(--card);
+}
+
+.legend {
+  display: grid;
+  grid-auto-flow: column;
+  grid-template-rows: auto auto;
+  justify-content: space-between;
+  gap: 0.25rem 1rem;
+  margin: 0;
+  padding: 0;
+  font-size: 0.8125rem;
+  list-style: none;
+}
+
+.legend li { display: flex; align-items: center; gap: 0.45rem; margin: 0; }
+.line-key { width: 1.25rem; border-top: 2px solid var(--foreground); }
+.line-key.planned { border-top-style: dashed; }
+
+@media (width < 50rem) {
+  .legend { grid-auto-flow: row; grid-template-columns: auto auto; }
+}

@@ -1,0 +1,39 @@
+import test_tabs { css, open_tab }
+import ../made_up/mine { Mine, page_seed }
+import ../reading { area_of, covers, drawn, dug_entries, entries, never_dug }
+import ../rules/parcel { Level }
+
+with test_tabs
+
+test "each level is drawn with the right area in each colour" {
+  tab = open_tab("/")
+  expect tab.texts(css(".bench figcaption")) == ["420 level", "410 level", "400 level", "390 level"]
+  dug = dug_entries()
+  for level in Level.all {
+    for fate in Fate.all {
+      if fate == :not_dug { continue }
+      expected = dug.filter(it => it.level == level.elevation and it.verdict(80) == fate.name)
+      expect covers(tab, ".bench-{level.name} .rock.fate-{fate.name}", expected)
+    }
+  }
+}
+
+test "ground that hasn't been dug is hatched, which hides the dug line" {
+  tab = open_tab("/")
+  expect covers(
+    tab,
+    ".bench-fourth .rock.fate-not_dug",
+    entries().filter(it => it.day == never_dug),
+  )
+  expect tab.attribute(css(".bench-fourth .surveyed + .rock"), "class")?.contains("not_dug") == true
+}
+
+test "each level has its own planned and dug lines" {
+  tab = open_tab("/")
+  for bench in Mine(page_seed).benches {
+    planned = drawn(tab, ".bench-{bench.level.name} .planned")
+    surveyed = drawn(tab, ".bench-{bench.level.name} .surveyed")
+    expect area_of(planned).is_near(area_of(bench.lines.planned), 0.5)
+    expect area_of(surveyed).is_near(area_of(bench.lines.surveyed), 0.5)
+  }
+}
