@@ -1,6 +1,7 @@
 // A dashboard that compares a mine's planned digging lines with the surveyed ones.
 import icons { Icon }
 import ./views/plan { Plan }
+import ./views/summary { Summary }
 
 view Page() {
   <div class="page">
@@ -9,6 +10,7 @@ view Page() {
       <p>"Planned against dug, in a made-up gold mine"</p>
     </header>
     <main>
+      <Summary/>
       <div class="workbench"><Plan/></div>
     </main>
   </div>

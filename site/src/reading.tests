@@ -96,3 +96,33 @@ pub fn drawn(tab: BrowserTab, selector: Str) -> List<Polygon> {
 pub fn covers(tab: BrowserTab, selector: Str, expected: [Entry]) -> Bool {
   area_of(drawn(tab, selector)).is_near(total_area(expected), 0.5)
 }
+
+pub fn weight(all: [Entry]) -> Int { all.sum(entry => entry.tonnes) }
+pub fn tonnes_text(all: [Entry]) -> Text { "{weight(all).with_commas()} t" }
+pub fn grams(all: [Entry]) -> F64 { F64(all.sum(entry => entry.tonnes * entry.grade)) / 100.0 }
+pub fn mean_grade(all: [Entry]) -> F64 { (grams(all) / F64(weight(all))).round_to(2) }
+pub fn grade_text(all: [Entry]) -> Text { "{mean_grade(all).to_fixed(2)} g/t" }
+
+pub fn percent_text(part: [Entry], whole: [Entry]) -> Text {
+  "{(100.0 * F64(weight(part)) / F64(weight(whole))).to_fixed(1)}%"
+}
+
+pub fn with_fate(all: [Entry], cutoff: Int, fate: Str) -> List<Entry> {
+  all.filter(entry => entry.verdict(cutoff) == fate)
+}
+
+// Checks every figure at the top of the page against these entries.
+pub fn expect_summary(tab: BrowserTab, dug: [Entry], cutoff: Int) {
+  (planned, milled) = (dug.filter(it => it.is_planned), dug.filter(it => it.is_milled))
+  expect tab.texts(css(".headline b")) == [grade_text(planned), grade_text(milled)]
+
+  lost = dug.filter(it => it.grade >= cutoff and not it.is_milled)
+  unwanted = milled.filter(it => it.grade < cutoff)
+  expect tab.texts(css(".mistake .total b")) == [tonnes_text(lost), tonnes_text(unwanted)]
+  expect tab.texts(css(".mistake .total span")) == [
+    "{(grams(lost) / 1000.0).to_fixed(2)} kg of gold",
+    "{percent_text(unwanted, milled)} of its feed",
+  ]
+  expect tab.texts(css(".mistake li b"))
+    == mistakes.map(fate => tonnes_text(with_fate(dug, cutoff, fate)))
+}

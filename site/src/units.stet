@@ -1,0 +1,25 @@
+// How figures are written on the page.
+import ./rules/rock { Gold, Grade, Tonnes }
+
+pub fn tonnes(amount: Tonnes) -> Text { "{amount.with_commas()} t" }
+
+// Writes 1234 as "12.34".
+pub fn hundredths(number: Int) -> Text {
+  "{(number / 100).with_commas()}.{(number % 100).zero_pad(2)}"
+}
+
+// No rock has no grade, which isn't the same as a grade of zero.
+pub fn grade(value: Grade?) -> Text {
+  if value is some(known) { "{hundredths(known)} g/t" } else { "–" }
+}
+
+pub fn kilograms(gold: Gold) -> Text { "{hundredths((gold + 500) / 1000)} kg" }
+
+pub fn percent(part: Int, whole: Int) -> Text {
+  if whole == 0 { "–" } else { "{(100.0 * F64(part) / F64(whole)).to_fixed(1)}%" }
+}
+
+expect tonnes(12_345) == "12,345 t"
+expect grade(5) == "0.05 g/t" and grade(0) == "0.00 g/t" and grade(none) == "–"
+expect kilograms(1_234_499) == "12.34 kg" and kilograms(1_234_500) == "12.35 kg"
+expect percent(1, 3) == "33.3%" and percent(0, 0) == "–"

@@ -1,0 +1,38 @@
+.summary {
+  display: grid;
+  grid-template-columns: minmax(0, 1fr) 21rem 21rem;
+  align-items: center;
+  gap: 1rem;
+}
+
+.headline { display: block; }
+
+.headline h2 {
+  margin: 0 0 0.3rem;
+  font-family: var(--font-heading);
+  font-size: clamp(1.5rem, 2.15vw, 2.2rem);
+  font-weight: 400;
+  line-height: 1.15;
+}
+
+.headline b { white-space: nowrap; }
+.headline p { margin: 0; color: var(--muted-foreground); }
+
+.mistake { gap: 0.25rem; padding-block: 0.65rem; font-size: 0.8125rem; }
+.mistake h3 { margin: 0; font-size: inherit; }
+.total { display: flex; align-items: baseline; justify-content: space-between; margin: 0; }
+.total b { font-size: 1.6rem; line-height: 1.1; font-variant-numeric: tabular-nums; }
+.total span, .mistake li { color: var(--muted-foreground); }
+
+.split-bar { display: flex; height: 0.45rem; border-radius: 1rem; overflow: hidden; background: var(--secondary); }
+.split-bar i { background: var(--fate); }
+
+.mistake ul { display: flex; justify-content: space-between; gap: 0.5rem; margin: 0; padding: 0; list-style: none; }
+.mistake li { margin: 0; font-size: 0.78rem; }
+.mistake li:last-child { text-align: end; }
+.mistake li b { color: var(--foreground); }
+
+@media (width < 68rem) {
+  .summary { grid-template-columns: repeat(auto-fit, minmax(min(19rem, 100%), 1fr)); gap: 0.6rem 1rem; }
+  .headline { grid-column: 1 / -1; }
+}
