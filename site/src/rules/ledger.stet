@@ -58,6 +58,11 @@ pub fn Ledger.planned_feed(self) -> Rock {
   @ore_milled.plus(@lost_by_digging).plus(@waste_by_plan).plus(@waste_avoided)
 }
 
+// All the rock that didn't go where the plan sent it, for better or worse.
+pub fn Ledger.off_line(self) -> Rock {
+  @lost_by_digging.plus(@waste_by_digging).plus(@ore_rescued).plus(@waste_avoided)
+}
+
 // These claims go by the parcels' own facts, and not by their fates. Every dug tonne is at the mill
 // or on the dump, and no cut-off moves one.
 pub proof fn every_tonne_is_somewhere(parcels: [Parcel], cutoff: Grade) {

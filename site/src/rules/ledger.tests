@@ -13,6 +13,7 @@ test "the totals match those worked out by hand" {
   expect ledger.planned_feed() == Rock { tonnes: 1320, gold: 241_400 }
   expect ledger.lost_ore() == Rock { tonnes: 150, gold: 35_000 }
   expect ledger.milled_waste() == Rock { tonnes: 500, gold: 16_000 }
+  expect ledger.off_line() == Rock { tonnes: 430, gold: 38_200 }
 }
 
 test "rock that's exactly on the cut-off is ore" {

@@ -40,6 +40,10 @@ pub fn Parcel.rock(self) -> Rock { Rock.at_grade(@tonnes, @grade) }
 
 pub fn Parcel.is_dug(self) -> Bool { @whereabouts != :in_ground }
 
+pub fn Parcel.dig(self) -> Dig? {
+  if @whereabouts is :hauled(dig, _) { dig } else { none }
+}
+
 pub fn Parcel.sent_to(self) -> Destination? {
   match @whereabouts {
     :in_ground => none
