@@ -17,12 +17,13 @@ pub data Bench { level: Level, lines: Outlines, blocks: List<Block> }
 pub data Mine { benches: List<Bench> }
 
 pub fn Mine.new(seed: Int) -> Mine {
-  Mine { benches: Level.all.map(level => make_bench(random.stream(seed, Int(level)), level)) }
+  Mine { benches: Level.all.map(level => make_bench(seed, level)) }
 }
 
 pub fn Mine.blocks(self) -> List<Block> { @benches.flat_map(bench => bench.blocks) }
 
-fn make_bench(take rng: Rng, level: Level) -> Bench {
+fn make_bench(seed: Int, level: Level) -> Bench {
+  var rng = random.stream(seed, Int(level))
   planned = geology.planned_outlines(level)
   surveyed = planned.map(outline => crews.dug_outline(edit rng, level, outline))
   lines = Outlines { planned, surveyed }
