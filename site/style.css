@@ -40,7 +40,9 @@ html, body { background: var(--paper); }
 .masthead h1 svg { color: var(--primary-text); }
 .masthead > p { margin: 0; color: var(--muted-foreground); font-size: 0.875rem; }
 
-.workbench { display: grid; grid-template-columns: minmax(0, 1fr) 27rem; gap: 1rem; }
+.workbench { display: grid; grid-template-columns: minmax(0, 1fr) 30rem; gap: 1rem; }
+
+.controls { display: grid; grid-template-columns: minmax(0, 1fr); gap: 1rem; }
 
 .panel {
   display: flex;

@@ -1,5 +1,7 @@
 // A dashboard that compares a mine's planned digging lines with the surveyed ones.
 import icons { Icon }
+import widgets/tooltips
+import ./views/charts { Charts }
 import ./views/plan { Plan }
 import ./views/summary { Summary }
 
@@ -11,7 +13,11 @@ view Page() {
     </header>
     <main>
       <Summary/>
-      <div class="workbench"><Plan/></div>
+      <div class="workbench">
+        <Plan/>
+        <div class="controls"><Charts/></div>
+      </div>
     </main>
+    <tooltips.Tooltips/>
   </div>
 }

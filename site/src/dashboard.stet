@@ -1,12 +1,17 @@
 // What the person has chosen, and the figures that follow from it.
 import ./made_up/mine { Mine, last_day, page_seed }
 import ./rules/block { parcels_of }
+import ./rules/filter { Filter }
 import ./rules/ledger { tally }
 
 pub var mine = Mine(page_seed)
+pub var filter = Filter {}
 pub var cutoff = 80
 pub var day = last_day
 
 pub live blocks = @mine.blocks()
 pub live parcels = parcels_of(@blocks, @day)
-pub live accounts = tally(@parcels, @cutoff)
+pub live chosen_parcels = @filter.apply(@parcels)
+pub live accounts = tally(@chosen_parcels, @cutoff)
+
+pub fn choose(next: Filter) { @filter = next }

@@ -7,11 +7,13 @@ figcaption {
   font-weight: 600;
 }
 
+/* This shows through wherever the filter has left a block out. */
+.floor { fill: var(--card); stroke: var(--border); stroke-width: 0.2; }
 .rock { fill: var(--fate); }
 .rock.fate-not_dug { fill: url(#hatch); }
 .hatch-ground { fill: var(--card); }
 .hatching { fill: var(--hatching); }
 .grid, .planned, .surveyed { fill: none; stroke-linejoin: round; }
-.grid { stroke: var(--card); stroke-opacity: 0.55; stroke-width: 0.16; }
-.planned { stroke: var(--foreground); stroke-width: 0.32; stroke-dasharray: 1.2 0.8; }
-.surveyed { stroke: var(--foreground); stroke-width: 0.28; }
+.grid { stroke: var(--card); stroke-opacity: 0.55; stroke-width: calc(var(--line-width, 0.32) / 2); }
+.planned { stroke: var(--foreground); stroke-width: var(--line-width, 0.32); stroke-dasharray: 1.2 0.8; }
+.surveyed { stroke: var(--foreground); stroke-width: var(--line-width, 0.32); }

@@ -10,7 +10,9 @@ const width = F64(columns) * side + 2.0 * margin
 const height = F64(rows) * side + 2.0 * margin
 
 pub view BenchPlan(bench: Bench) {
-  live paths = fate_paths(bench.blocks, dashboard.day, dashboard.cutoff)
+  live squares = squares_of(bench.blocks)
+  live chosen = bench.blocks.filter(block => dashboard.filter.admits_block(block, dashboard.day))
+  live paths = fate_paths(@chosen, dashboard.day, dashboard.cutoff)
 
   <figure class="bench bench-{bench.level.name}">
     <figcaption>{bench.level.label}</figcaption>
@@ -19,6 +21,7 @@ pub view BenchPlan(bench: Bench) {
       role="img"
       aria-label="Plan of the {bench.level.label}"
     >
+      <path class="floor" d={@squares}/>
       for fate in Fate.all if fate != :not_dug {
         <path class="rock fate-{fate.name}" d={@paths[Int(fate)]}/>
       }
@@ -26,7 +29,7 @@ pub view BenchPlan(bench: Bench) {
 
       // Ground that hasn't been dug has no survey, so it's drawn over the dug line to hide it.
       <path class="rock fate-not_dug" d={@paths[Int(Fate.not_dug)]}/>
-      <path class="grid" d={squares_of(bench.blocks)}/>
+      <path class="grid" d={@squares}/>
       <path class="planned" d={path_of(bench.lines.planned)}/>
     </svg>
   </figure>

@@ -7,6 +7,8 @@
   background: var(--card);
 }
 
+.benches.single { grid-template-columns: 1fr; --line-width: 0.2; }
+
 .legend {
   display: grid;
   grid-auto-flow: column;

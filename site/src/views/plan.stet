@@ -3,18 +3,28 @@ import extra/zoomable { Zoomable }
 import ../dashboard
 import ../rules/parcel { Fate }
 import ./bench { BenchPlan, Hatch }
+import ./charts { Choices }
 
 pub view Plan() {
+  live only_level = dashboard.filter.level
+
   <section class="panel plan" aria-label="Plan">
     <header>
       <hgroup>
         <h2>"Plan of lost ore and unwanted waste"</h2>
         <p>"Seen from above, in 5 m blocks."</p>
       </hgroup>
+      <Choices/>
     </header>
-    <Zoomable label="Plan of the pit">
-      <div class="benches">
-        for bench in dashboard.mine.benches key bench.level { <BenchPlan bench={bench}/> }
+
+    // The key starts the zoom afresh when the levels on show change.
+    <Zoomable label="Plan of the pit" key={@only_level?.elevation else 0}>
+      <div class="benches" class.single={@only_level is not none}>
+        for bench in dashboard.mine.benches
+            if (@only_level else bench.level) == bench.level
+            key bench.level {
+          <BenchPlan bench={bench}/>
+        }
       </div>
     </Zoomable>
     <Legend/>

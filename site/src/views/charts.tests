@@ -1,0 +1,72 @@
+import test_tabs { BrowserTab, css, open_tab }
+import ../reading {
+  Entry, covers, dug_entries, expect_summary, mistakes, number, percent_text, tonnes_text, weight,
+  with_fate,
+}
+
+with test_tabs
+
+// The entries behind each of the ten bars, while only one shift is chosen, or none.
+fn groups(shift: Str?) -> List<List<Entry>> {
+  dug = dug_entries()
+  chosen = dug.filter(it => (shift else it.shift) == it.shift)
+  [420, 410, 400, 390].map(level => chosen.filter(it => it.level == level))
+    + ["day", "evening", "night"].map(name => dug.filter(it => it.shift == name))
+    + ["badger", "mole", "wombat"].map(name => chosen.filter(it => it.excavator == name))
+}
+
+fn expect_figures(tab: BrowserTab, all: [List<Entry>]) {
+  lost = all.map(group => tonnes_text(group.filter(it => it.grade >= 80 and not it.is_milled)))
+  unwanted = all.map(group => tonnes_text(group.filter(it => it.grade < 80 and it.is_milled)))
+  rates = all.map(group => percent_text(group.filter(it => it.is_milled != it.is_planned), group))
+  expect tab.texts(css(".bar .lost")) == lost
+  expect tab.texts(css(".bar .unwanted")) == unwanted
+  expect tab.texts(css(".bar .rate")) == rates
+}
+
+test "each bar has its own group's figures, and follows the choices in the other charts" {
+  tab = open_tab("/")
+  expect_figures(tab, groups(none))
+  tab.click("Night shift")
+  expect_figures(tab, groups("night"))
+}
+
+test "every segment of every bar is drawn to one scale" {
+  tab = open_tab("/")
+  tab.resize(1440, 900)
+  all = groups(none)
+  wombat_waste = with_fate(all[9], 80, "waste_by_digging")
+  scale =
+    tab.bounding_boxes(css(".bar .fate-waste_by_digging"))[9].width / F64(weight(wombat_waste))
+  expect scale > 0.0
+  for fate in mistakes {
+    for i, box in tab.bounding_boxes(css(".bar .fate-{fate}")) {
+      expect box.width.is_near(scale * F64(weight(with_fate(all[i], 80, fate))), 0.5)
+    }
+  }
+}
+
+test "the charts filter the plan and the summary together" {
+  tab = open_tab("/")
+  for bar in ["410 level", "Night shift", "Mole"] { tab.click(bar) }
+  chosen =
+    dug_entries().filter(it => it.level == 410 and it.shift == "night" and it.excavator == "mole")
+  expect_summary(tab, chosen, 80)
+  expect tab.texts(css(".bench figcaption")) == ["410 level"]
+  for fate in mistakes {
+    expect covers(tab, ".rock.fate-{fate}", with_fate(chosen, 80, fate))
+  }
+
+  expect tab.texts(css(".bar[aria-pressed=true] .name")) == ["410 level", "Night shift", "Mole"]
+}
+
+test "a choice is let go by its bar, by its chip or by clearing them all" {
+  tab = open_tab("/")
+  for bar in ["420 level", "Day shift", "Wombat", "Wombat"] { tab.click(bar) }
+  expect tab.texts(css(".choices button")) == ["420 level", "Day shift", "Clear filters"]
+  tab.click("Stop filtering by 420 level")
+  expect_summary(tab, dug_entries().filter(it => it.shift == "day"), 80)
+  tab.click("Clear filters")
+  expect_summary(tab, dug_entries(), 80)
+  expect tab.count(css(".choices button")) == 0 and tab.count(css(".bench")) == 4
+}
