@@ -2,6 +2,7 @@
 import icons { Icon }
 import widgets/tooltips
 import ./views/charts { Charts }
+import ./views/cutoff { CutoffChart }
 import ./views/plan { Plan }
 import ./views/summary { Summary }
 
@@ -15,7 +16,7 @@ view Page() {
       <Summary/>
       <div class="workbench">
         <Plan/>
-        <div class="controls"><Charts/></div>
+        <div class="controls"><CutoffChart/><Charts/></div>
       </div>
     </main>
     <tooltips.Tooltips/>

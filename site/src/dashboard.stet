@@ -1,4 +1,6 @@
 // What the person has chosen, and the figures that follow from it.
+import ./drawing/curves { Cutoff }
+import ./made_up/geology { planned_cutoff }
 import ./made_up/mine { Mine, last_day, page_seed }
 import ./rules/block { parcels_of }
 import ./rules/filter { Filter }
@@ -6,7 +8,7 @@ import ./rules/ledger { tally }
 
 pub var mine = Mine(page_seed)
 pub var filter = Filter {}
-pub var cutoff = 80
+pub var cutoff: Cutoff = planned_cutoff
 pub var day = last_day
 
 pub live blocks = @mine.blocks()
@@ -15,3 +17,4 @@ pub live chosen_parcels = @filter.apply(@parcels)
 pub live accounts = tally(@chosen_parcels, @cutoff)
 
 pub fn choose(next: Filter) { @filter = next }
+pub fn set_cutoff(next: Cutoff) { @cutoff = next }

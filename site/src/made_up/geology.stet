@@ -4,10 +4,10 @@ import ../rules/block { columns, rows, side }
 import ../rules/geometry { Point, Polygon }
 import ../rules/parcel { Level }
 
-// The planners drew their lines where they expected this many grams in a tonne.
-pub const planned_cutoff = 0.8
+// The planners drew their lines where they expected a grade of 0.80 g/t.
+pub const planned_cutoff = 80
 
-const background_grade = 0.1
+const background_grade = 10.0
 const pit_middle = Point { x: F64(columns) * side / 2.0, y: F64(rows) * side / 2.0 }
 
 // Each level is an oval with square shoulders, and is a little smaller than the one above.
@@ -28,7 +28,7 @@ fn lenses(level: Level) -> List<Lens> {
     length: 33.0 - 1.5 * depth,
     width: 13.0 + 0.7 * depth,
     tilt: -0.55 + 0.06 * depth,
-    peak: 2.6 + 0.25 * depth,
+    peak: 260.0 + 25.0 * depth,
     lumps: 0.9 * depth,
   }
 
@@ -37,7 +37,7 @@ fn lenses(level: Level) -> List<Lens> {
     length: 21.0 - depth,
     width: 9.5 - 0.4 * depth,
     tilt: -0.85 - 0.08 * depth,
-    peak: 2.6,
+    peak: 260.0,
     lumps: 2.0 + 1.1 * depth,
   }
 
@@ -47,7 +47,7 @@ fn lenses(level: Level) -> List<Lens> {
     length: 10.0 - 2.0 * depth,
     width: 5.5 - 0.5 * depth,
     tilt: -0.5,
-    peak: 2.0,
+    peak: 200.0,
     lumps: 4.0,
   }
 
@@ -68,7 +68,7 @@ fn Lens.grade_at(self, point: Point) -> F64 {
   local = turned(point - @middle, -@tilt)
   round = Point { x: local.x / @length, y: local.y / @width }
   distance = round.length() / @reach(round.y.atan2(round.x))
-  @peak * (planned_cutoff / @peak).pow(distance.pow(3.0))
+  @peak * (F64(planned_cutoff) / @peak).pow(distance.pow(3.0))
 }
 
 // A planner follows the rim with a few straight lines, since those can be pegged out and dug.
@@ -83,7 +83,7 @@ fn Lens.outline(self) -> Polygon {
   Polygon { corners }
 }
 
-// The grade that the planners expected here, in grams a tonne. A real block's varies around it.
+// The grade that the planners expected here. A real block's varies around it.
 pub fn expected_grade(level: Level, point: Point) -> F64 {
   var grade = background_grade
   for lens in lenses(level) { grade = max(grade, lens.grade_at(point)) }

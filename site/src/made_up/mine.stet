@@ -44,13 +44,13 @@ fn make_bench(seed: Int, level: Level) -> Bench {
 fn make_block(edit rng: Rng, place: Place, lines: Outlines) -> Block {
   // Gold is patchy, which is why no straight line can sort it perfectly.
   patchiness = (0.25 * rng.normal()).exp()
-  grams = geology.expected_grade(place.level, place.square().middle()) * patchiness
+  grade = geology.expected_grade(place.level, place.square().middle()) * patchiness
 
   // A block is 250 cubic metres, and the mineralised rock is the denser.
-  tonnes = 640.0 + 25.0 * grams + 30.0 * rng.float()
+  tonnes = 640.0 + 0.25 * grade + 30.0 * rng.float()
   dig = crews.scheduled_dig(place)
   surveyed_dig = if dig.day <= last_day { some(dig) } else { none }
-  Block(place, whole(tonnes), whole(grams * 100.0), surveyed_dig, lines)
+  Block(place, whole(tonnes), whole(grade), surveyed_dig, lines)
 }
 
 fn whole(number: F64) -> Int {

@@ -64,6 +64,11 @@ pub table Fate     | label: Str {
   not_dug          | "Not dug yet"
 }
 
+// The fates of rock that ended up in the wrong place.
+pub const mistakes: List<Fate> = [
+  :lost_by_plan, :lost_by_digging, :waste_by_plan, :waste_by_digging,
+]
+
 table fate_when(is_ore: Bool, planned: Destination, sent: Destination?) -> Fate {
   _     | _     | none        => :not_dug
   true  | :mill | some(:mill) => :ore_milled

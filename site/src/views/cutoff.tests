@@ -1,0 +1,69 @@
+import test_tabs { BrowserTab, css, open_tab }
+import ../reading {
+  Entry, covers, drawn, dug_entries, expect_summary, number, percent_text, tonnes_text, weight,
+  with_fate,
+}
+
+with test_tabs
+
+test "a new cut-off sorts the same tonnes afresh, in the summary and on the plan" {
+  cutoff = each(40, 115, 140)
+  tab = open_tab("/")
+  tab.type("Cut-off", "{cutoff}")
+  dug = dug_entries()
+  expect_summary(tab, dug, cutoff)
+  for fate in mistakes {
+    expected = with_fate(dug.filter(it => it.level == 400), cutoff, fate.name)
+    expect covers(tab, ".bench-third .rock.fate-{fate.name}", expected)
+  }
+
+  wrong = dug.filter(it => (it.grade >= cutoff) != it.is_milled)
+  share = percent_text(wrong.filter(it => it.is_planned != it.is_milled), wrong)
+  expect tab.texts(css(".blame"))
+    == ["{tonnes_text(wrong)} went to the wrong place, {share} of it by digging off the line."]
+}
+
+// Reads a band's height at a cut-off in tonnes, by the chart's own top label.
+fn band_tonnes(tab: BrowserTab, fate: Str, cutoff: Int) -> F64 {
+  corners = drawn(tab, ".band.fate-{fate}")[0].corners
+  ends = corners.filter(corner => corner.x == F64(cutoff - 40) * 4.0)
+  top_label = number(tab.texts(css(".tonnage"))[4].replace(",", ""))
+  (ends[1].y - ends[0].y) * top_label / 84.0
+}
+
+test "each band is as tall as its tonnage, with lost ore above the axis and waste below" {
+  tab = open_tab("/")
+  tab.click("Mole")
+  chosen = dug_entries().filter(it => it.excavator == "mole")
+  for fate in mistakes {
+    direction = if fate.name.starts_with("lost") { 1.0 } else { -1.0 }
+    for cutoff in [40, 73, 140] {
+      expected = direction * F64(weight(with_fate(chosen, cutoff, fate.name)))
+      expect band_tonnes(tab, fate.name, cutoff).is_near(expected, 5.0)
+    }
+  }
+}
+
+test "the marker follows the pointer, and stops at the end of the scale" {
+  tab = open_tab("/")
+  tab.resize(1440, 900)
+  plot = tab.bounding_box(css(".plot"))
+  tick_x = tab.bounding_boxes(css(".tick")).map(box => box.x + box.width / 2.0 - plot.x)
+  tab.point_at(css(".plot"), tick_x[2], 15.0)
+  tab.pointer_down()
+  tab.point_at(css(".plot"), tick_x[4], 60.0)
+  expect tab.texts(css(".grip")) == ["‹ 1.20 g/t ›"]
+    and tab.attribute(css(".marker"), "x1") == "320"
+  tab.point_at(css(".plot"), 1.0, 60.0)
+  tab.pointer_up()
+  expect tab.texts(css(".grip")) == ["‹ 0.40 g/t ›"]
+}
+
+test "the arrow keys move the cut-off, and a button goes back to the plan's" {
+  tab = open_tab("/")
+  expect tab.is_disabled("Use the plan's 0.80")
+  tab.press_in("Cut-off", "right")
+  expect tab.texts(css(".grip")) == ["‹ 0.81 g/t ›"]
+  tab.click("Use the plan's 0.80")
+  expect tab.value("Cut-off") == "80"
+}
