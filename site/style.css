@@ -7,13 +7,18 @@
   --font-heading: "Iowan Old Style", Charter, Georgia, "Liberation Serif", serif;
   --paper: light-dark(#f5f1ea, #121110);
   --hatching: light-dark(#bdb5a7, #55504a);
+
+  /* Lost ore is warm and unwanted waste is cool. The plan's share is the softer, and the digging's the stronger. */
+  --lost-by-plan: light-dark(#f6c453, #b98d2c);
+  --lost-by-digging: light-dark(#dd4a12, #ff6b35);
+  --waste-by-plan: light-dark(#93c6ec, #3a6d99);
+  --waste-by-digging: light-dark(#1f5cc4, #62b8ff);
 }
 
-/* Lost ore is warm and unwanted waste is cool. The plan's share is the softer, and the digging's the stronger. */
-.fate-lost_by_plan { --fate: light-dark(#f6c453, #b98d2c); }
-.fate-lost_by_digging { --fate: light-dark(#dd4a12, #ff6b35); }
-.fate-waste_by_plan { --fate: light-dark(#93c6ec, #3a6d99); }
-.fate-waste_by_digging { --fate: light-dark(#1f5cc4, #62b8ff); }
+.fate-lost_by_plan { --fate: var(--lost-by-plan); }
+.fate-lost_by_digging { --fate: var(--lost-by-digging); }
+.fate-waste_by_plan { --fate: var(--waste-by-plan); }
+.fate-waste_by_digging { --fate: var(--waste-by-digging); }
 .fate-ore_milled, .fate-ore_rescued { --fate: light-dark(#c4bba9, #5b554b); }
 .fate-waste_dumped, .fate-waste_avoided { --fate: light-dark(#eee9e0, #2b2825); }
 .fate-not_dug { --fate: repeating-linear-gradient(135deg, var(--hatching) 0 1px, transparent 1px 4px); }

@@ -1,6 +1,7 @@
 // A dashboard that compares a mine's planned digging lines with the surveyed ones.
 import icons { Icon }
 import widgets/tooltips
+import ./views/bridge { Bridge }
 import ./views/charts { Charts }
 import ./views/cutoff { CutoffChart }
 import ./views/plan { Plan }
@@ -18,6 +19,7 @@ view Page() {
         <Plan/>
         <div class="controls"><CutoffChart/><Charts/></div>
       </div>
+      <div class="workbench"><Bridge/></div>
     </main>
     <tooltips.Tooltips/>
   </div>

@@ -1,0 +1,51 @@
+ol { margin: 0; padding: 0; list-style: none; }
+
+li, .scale {
+  display: grid;
+  grid-template-columns: 14rem 5.2rem minmax(0, 1fr) 4.8rem;
+  column-gap: 1rem;
+  align-items: center;
+  margin: 0;
+  padding-inline: 0.5rem;
+  font-size: 0.875rem;
+  font-variant-numeric: tabular-nums;
+}
+
+li { min-height: 2.1rem; }
+li:not(.total) .label { padding-left: 0.8rem; }
+li.total { border-radius: 0.3rem; background: var(--secondary); font-weight: 600; }
+.tonnes, .grade { text-align: right; white-space: nowrap; }
+li:not(.total) .tonnes { color: var(--muted-foreground); }
+
+.track { position: relative; align-self: stretch; }
+
+/* Each step is an arrow that points the way the grade moved. */
+.track i {
+  --point: min(0.45rem, 100%);
+  position: absolute;
+  inset-block: 0.4rem;
+  min-width: 2px;
+  background: var(--step);
+  clip-path: polygon(0 0, calc(100% - var(--point)) 0, 100% 50%, calc(100% - var(--point)) 100%, 0 100%);
+}
+
+.track i.falls { scale: -1 1; }
+.total .track i { inset-block: 0; translate: -1px; background: var(--foreground); clip-path: none; }
+
+.stage-ore_outside_plan { --step: var(--lost-by-plan); }
+.stage-waste_inside_plan { --step: var(--waste-by-plan); }
+.stage-ore_missed { --step: var(--lost-by-digging); }
+.stage-waste_taken { --step: var(--waste-by-digging); }
+.stage-ore_rescued, .stage-waste_avoided { --step: var(--input); }
+
+.scale { margin-top: -0.4rem; color: var(--muted-foreground); font-size: 0.72rem; }
+.scale span { grid-area: 1 / 3; }
+.scale span:last-child { text-align: right; }
+
+@media (width < 40rem) {
+  li { grid-template-columns: minmax(0, 1fr) auto 4.2rem; column-gap: 0.5rem; padding-top: 0.2rem; font-size: 0.8125rem; }
+  li:not(.total) .label { padding-left: 0; }
+  .track { grid-area: 2 / 1 / 3 / -1; height: 1.1rem; }
+  .track i { inset-block: 0.15rem; }
+  .scale { display: flex; justify-content: space-between; }
+}
