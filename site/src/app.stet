@@ -4,6 +4,7 @@ import widgets/tooltips
 import ./views/bridge { Bridge }
 import ./views/charts { Charts }
 import ./views/cutoff { CutoffChart }
+import ./views/flow { Flow }
 import ./views/plan { Plan }
 import ./views/summary { Summary }
 
@@ -19,7 +20,7 @@ view Page() {
         <Plan/>
         <div class="controls"><CutoffChart/><Charts/></div>
       </div>
-      <div class="workbench"><Bridge/></div>
+      <div class="workbench"><Bridge/><Flow/></div>
     </main>
     <tooltips.Tooltips/>
   </div>

@@ -1,0 +1,7 @@
+svg { display: block; width: 100%; max-height: 22rem; margin-block: auto; overflow: visible; }
+.ribbon { fill: none; stroke: var(--fate); }
+.end rect { fill: var(--foreground); }
+.source { text-anchor: end; }
+text { fill: var(--muted-foreground); font-size: 12.5px; font-variant-numeric: tabular-nums; }
+text.name { fill: var(--foreground); font-size: 14px; font-weight: 600; }
+.in-ground { display: flex; align-items: center; gap: 0.45rem; margin: 0; font-size: 0.8125rem; }

@@ -1,0 +1,50 @@
+import test_tabs { BrowserTab, css, open_tab }
+import ../reading {
+  Entry, dug_entries, entries, grade_text, grams, never_dug, number, tonnes_text, weight, with_fate,
+}
+
+with test_tabs
+
+fn expect_end(tab: BrowserTab, name: Str, expected: [Entry]) {
+  expect tab.texts(css(".end-{name} text"))[1..] == [tonnes_text(expected), grade_text(expected)]
+}
+
+test "ore and waste add up to what was dug, and so do the mill and the dump" {
+  tab = open_tab("/")
+  tab.type("Cut-off", "60")
+  dug = dug_entries()
+  expect_end(tab, "ore", dug.filter(it => it.grade >= 60))
+  expect_end(tab, "waste", dug.filter(it => it.grade < 60))
+  expect_end(tab, "mill", dug.filter(it => it.is_milled))
+  expect_end(tab, "dump", dug.filter(it => not it.is_milled))
+  gold = (grams(dug) / 1000.0).to_fixed(2)
+  expect tab.is_visible("{tonnes_text(dug)} dug, with {gold} kg of gold in it.")
+}
+
+test "each ribbon is as thick as its tonnage, and joins the right two ends" {
+  tab = open_tab("/")
+  dug = dug_entries()
+  share = 230.0 / F64(weight(dug))
+  below_ore = share * F64(weight(dug.filter(it => it.grade >= 80)))
+  below_mill = share * F64(weight(dug.filter(it => it.is_milled)))
+  for fate in layers {
+    expected = with_fate(dug, 80, fate.name)
+    ribbon = css(".ribbon.fate-{fate.name}")
+    drawn_thickness = number(tab.attribute(ribbon, "stroke-width") else "")
+    expect drawn_thickness.is_near(share * F64(weight(expected)), 0.01)
+
+    ys = (tab.attribute(ribbon, "d") else "").split(' ')
+      .list()
+      .map(it => number(it.cut(',').1 else ""))
+    expect (ys[0] < below_ore) == (expected[0].grade >= 80)
+    expect (ys[3] < below_mill) == expected[0].is_milled
+  }
+}
+
+test "rock in the ground is given apart, for the levels that are chosen" {
+  tab = open_tab("/")
+  undug = tonnes_text(entries().filter(it => it.day == never_dug))
+  expect tab.is_visible("{undug} is still in the ground, and none of that counts as lost.")
+  tab.click("420 level")
+  expect tab.is_visible("Nothing here is still in the ground.")
+}
