@@ -7,12 +7,14 @@ import ./views/cutoff { CutoffChart }
 import ./views/flow { Flow }
 import ./views/plan { Plan }
 import ./views/summary { Summary }
+import ./views/timeline { Timeline }
 
 view Page() {
   <div class="page">
     <header class="masthead">
       <h1><Icon name={icons.pickaxe}/>"Ore Sent to Waste"</h1>
       <p>"Planned against dug, in a made-up gold mine"</p>
+      <Timeline/>
     </header>
     <main>
       <Summary/>

@@ -1,7 +1,7 @@
 // What the person has chosen, and the figures that follow from it.
 import ./drawing/curves { Cutoff }
 import ./made_up/geology { planned_cutoff }
-import ./made_up/mine { Mine, last_day, page_seed }
+import ./made_up/mine { Day, Mine, last_day, page_seed }
 import ./rules/block { parcels_of }
 import ./rules/filter { Filter }
 import ./rules/ledger { tally }
@@ -9,7 +9,8 @@ import ./rules/ledger { tally }
 pub var mine = Mine(page_seed)
 pub var filter = Filter {}
 pub var cutoff: Cutoff = planned_cutoff
-pub var day = last_day
+pub var day: Day = last_day
+pub var is_replaying = false
 
 pub live blocks = @mine.blocks()
 pub live parcels = parcels_of(@blocks, @day)
@@ -18,3 +19,24 @@ pub live accounts = tally(@chosen_parcels, @cutoff)
 
 pub fn choose(next: Filter) { @filter = next }
 pub fn set_cutoff(next: Cutoff) { @cutoff = next }
+
+pub fn set_day(next: Day) {
+  @is_replaying = false
+  @day = next
+}
+
+pub fn toggle_replay() {
+  @is_replaying = not @is_replaying
+  if @is_replaying and @day == last_day { @day = 0 }
+}
+
+task replay {
+  run while @is_replaying
+
+  while @day < last_day {
+    await sleep(500ms)
+    @day = min(@day + 1, last_day)
+  }
+
+  @is_replaying = false
+}

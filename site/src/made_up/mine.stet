@@ -8,6 +8,9 @@ import ./geology
 // The day of the last survey. Nothing is known of any digging after it.
 pub const last_day = 15
 
+// Day 0 is before any digging.
+pub type Day = Int where 0 <= it <= last_day
+
 // The seed of the mine that the page shows.
 pub const page_seed = 7
 
