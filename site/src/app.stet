@@ -1,6 +1,7 @@
 // A dashboard that compares a mine's planned digging lines with the surveyed ones.
 import icons { Icon }
 import widgets/tooltips
+import ./dashboard
 import ./views/bridge { Bridge }
 import ./views/charts { Charts }
 import ./views/cutoff { CutoffChart }
@@ -10,7 +11,7 @@ import ./views/summary { Summary }
 import ./views/timeline { Timeline }
 
 view Page() {
-  <div class="page">
+  <div class="page" on.keydown.escape={dashboard.inspect(none)}>
     <header class="masthead">
       <h1><Icon name={icons.pickaxe}/>"Ore Sent to Waste"</h1>
       <p>"Planned against dug, in a made-up gold mine"</p>

@@ -2,7 +2,7 @@
 import ./drawing/curves { Cutoff }
 import ./made_up/geology { planned_cutoff }
 import ./made_up/mine { Day, Mine, last_day, page_seed }
-import ./rules/block { parcels_of }
+import ./rules/block { Place, parcels_of }
 import ./rules/filter { Filter }
 import ./rules/ledger { tally }
 
@@ -11,13 +11,19 @@ pub var filter = Filter {}
 pub var cutoff: Cutoff = planned_cutoff
 pub var day: Day = last_day
 pub var is_replaying = false
+pub var inspected: Place? = none
 
 pub live blocks = @mine.blocks()
 pub live parcels = parcels_of(@blocks, @day)
 pub live chosen_parcels = @filter.apply(@parcels)
 pub live accounts = tally(@chosen_parcels, @cutoff)
 
-pub fn choose(next: Filter) { @filter = next }
+pub fn choose(next: Filter) {
+  @filter = next
+  if next.level is some(level) and @inspected?.level != level { @inspected = none }
+}
+
+pub fn inspect(place: Place?) { @inspected = place }
 pub fn set_cutoff(next: Cutoff) { @cutoff = next }
 
 pub fn set_day(next: Day) {

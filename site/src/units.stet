@@ -13,6 +13,7 @@ pub fn grade(value: Grade?) -> Text {
   if value is some(known) { "{hundredths(known)} g/t" } else { "–" }
 }
 
+pub fn grams(gold: Gold) -> Text { "{hundredths(gold)} g" }
 pub fn kilograms(gold: Gold) -> Text { "{hundredths((gold + 500) / 1000)} kg" }
 
 pub fn percent(part: Int, whole: Int) -> Text {

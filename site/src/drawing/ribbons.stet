@@ -1,4 +1,5 @@
-// Lays out the flow of dug rock, from ore and waste on the left to the mill and the dump on the right.
+// Lays out the flow of dug rock, from ore and waste on the left to the mill and the dump on the
+// right.
 import ../rules/ledger { Ledger }
 import ../rules/parcel { Fate }
 import ../rules/rock { Rock }
@@ -10,10 +11,10 @@ pub const thickness = 230.0
 pub const gap = 44.0
 
 pub table End | label: Str | is_source: Bool {
-  ore | "Ore" | true
-  waste | "Waste" | true
-  mill | "Mill" | false
-  dump | "Dump" | false
+  ore         | "Ore"      | true
+  waste       | "Waste"    | true
+  mill        | "Mill"     | false
+  dump        | "Dump"     | false
 }
 
 // The ribbons that meet at an end, from the top down. Only those that went astray have to cross.
@@ -28,8 +29,10 @@ pub fn End.fates(self) -> List<Fate> {
 
 // Every dug fate has one source and one destination, and rock in the ground has neither.
 claim every fate: Fate {
-  End.ore.fates().count(it => it == fate) + End.waste.fates().count(it => it == fate) == (if fate == :not_dug { 0 } else { 1 })
-    and End.mill.fates().count(it => it == fate) + End.dump.fates().count(it => it == fate) == (if fate == :not_dug { 0 } else { 1 })
+  End.ore.fates().count(it => it == fate) + End.waste.fates().count(it => it == fate)
+      == (if fate == :not_dug { 0 } else { 1 })
+    and End.mill.fates().count(it => it == fate) + End.dump.fates().count(it => it == fate)
+      == (if fate == :not_dug { 0 } else { 1 })
 }
 
 pub fn End.rock(self, ledger: Ledger) -> Rock {

@@ -25,6 +25,13 @@ pub fn Mine.new(seed: Int) -> Mine {
 
 pub fn Mine.blocks(self) -> List<Block> { @benches.flat_map(bench => bench.blocks) }
 
+pub fn Mine.bench(self, level: Level) -> read Bench { @benches[Int(level)] }
+
+// There's no block where the place is outside the pit.
+pub fn Mine.block_at(self, place: Place) -> read Block? {
+  @bench(place.level).blocks.first_where(block => block.place == place)
+}
+
 fn make_bench(seed: Int, level: Level) -> Bench {
   var rng = random.stream(seed, Int(level))
   planned = geology.planned_outlines(level)

@@ -1,11 +1,14 @@
 .bench { position: relative; margin: 0; }
-.bench svg { display: block; width: 100%; }
+.bench svg { display: block; width: 100%; cursor: pointer; }
 
 figcaption {
   position: absolute;
   font-size: 0.8125rem;
   font-weight: 600;
+  pointer-events: none;
 }
+
+figcaption small { display: block; width: fit-content; background: var(--card); font-size: inherit; font-weight: 400; }
 
 /* This shows through wherever the filter has left a block out. */
 .floor { fill: var(--card); stroke: var(--border); stroke-width: 0.2; }
@@ -17,3 +20,6 @@ figcaption {
 .grid { stroke: var(--card); stroke-opacity: 0.55; stroke-width: calc(var(--line-width, 0.32) / 2); }
 .planned { stroke: var(--foreground); stroke-width: var(--line-width, 0.32); stroke-dasharray: 1.2 0.8; }
 .surveyed { stroke: var(--foreground); stroke-width: var(--line-width, 0.32); }
+.pointed, .picked { fill: none; stroke: var(--foreground); stroke-linejoin: round; }
+.pointed { stroke-width: var(--line-width, 0.32); }
+.picked { stroke-width: calc(2.5 * var(--line-width, 0.32)); }

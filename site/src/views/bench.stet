@@ -2,24 +2,45 @@
 import ../dashboard
 import ../drawing/paths { fate_paths, path_of, squares_of }
 import ../made_up/mine { Bench }
-import ../rules/block { columns, rows, side }
+import ../rules/block { Block, Place, columns, rows, side }
+import ../rules/geometry { Point }
 import ../rules/parcel { Fate }
+import ../units
 
 const margin = 3.0
 const width = F64(columns) * side + 2.0 * margin
 const height = F64(rows) * side + 2.0 * margin
 
 pub view BenchPlan(bench: Bench) {
+  var pointed: Place? = none
   live squares = squares_of(bench.blocks)
   live chosen = bench.blocks.filter(block => dashboard.filter.admits_block(block, dashboard.day))
   live paths = fate_paths(@chosen, dashboard.day, dashboard.cutoff)
 
+  fn place_under(event: PointerEvent) -> Place? {
+    metres = width / event.width
+    point = Point { x: event.x * metres - margin, y: event.y * metres - margin }
+    dashboard.mine.block_at(try Place.at(bench.level, point))?.place
+  }
+
+  fn pick(place: Place?) {
+    dashboard.inspect(if place == dashboard.inspected { none } else { place })
+  }
+
   <figure class="bench bench-{bench.level.name}">
-    <figcaption>{bench.level.label}</figcaption>
+    <figcaption>
+      {bench.level.label}
+      if @pointed is some(place) and dashboard.mine.block_at(place) is some(block) {
+        <small>"{place.name()}, {units.grade(block.grade)}"</small>
+      }
+    </figcaption>
     <svg
       viewBox="{-margin} {-margin} {width} {height}"
       role="img"
       aria-label="Plan of the {bench.level.label}"
+      on.pointermove={@pointed = place_under(event)}
+      on.pointerleave={@pointed = none}
+      on.click={pick(place_under(event))}
     >
       <path class="floor" d={@squares}/>
       for fate in Fate.all if fate != :not_dug {
@@ -31,6 +52,10 @@ pub view BenchPlan(bench: Bench) {
       <path class="rock fate-not_dug" d={@paths[Int(Fate.not_dug)]}/>
       <path class="grid" d={@squares}/>
       <path class="planned" d={path_of(bench.lines.planned)}/>
+      if @pointed is some(place) { <path class="pointed" d={path_of([place.square()])}/> }
+      if dashboard.inspected is some(place) and place.level == bench.level {
+        <path class="picked" d={path_of([place.square()])}/>
+      }
     </svg>
   </figure>
 }

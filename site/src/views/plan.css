@@ -9,6 +9,10 @@
 
 .benches.single { grid-template-columns: 1fr; --line-width: 0.2; }
 
+.pit { position: relative; margin-block: auto; }
+.over { position: absolute; top: 1.5rem; left: 0; width: 21.5rem; }
+.over.right { right: 0; left: auto; }
+
 .legend {
   display: grid;
   grid-auto-flow: column;
@@ -26,5 +30,6 @@
 .line-key.planned { border-top-style: dashed; }
 
 @media (width < 50rem) {
+  .over { position: static; width: auto; margin-top: 0.5rem; }
   .legend { grid-auto-flow: row; grid-template-columns: auto auto; }
 }

@@ -1,46 +1,56 @@
 // The plan: each level's blocks, coloured by what became of them, under the two sets of lines.
-import extra/zoomable { Zoomable }
+import extra/zoomable { Zoom, Zoomable }
 import ../dashboard
-import ../rules/parcel { Fate }
+import ../rules/block { Place, columns }
+import ../rules/parcel { Fate, Level, mistakes }
 import ./bench { BenchPlan, Hatch }
 import ./charts { Choices }
+import ./inspector { Inspector }
 
 pub view Plan() {
-  live only_level = dashboard.filter.level
-
   <section class="panel plan" aria-label="Plan">
     <header>
       <hgroup>
         <h2>"Plan of lost ore and unwanted waste"</h2>
-        <p>"Seen from above, in 5 m blocks."</p>
+        <p>"Seen from above. Pick a 5 m block to see how it was split."</p>
       </hgroup>
       <Choices/>
     </header>
 
     // The key starts the zoom afresh when the levels on show change.
-    <Zoomable label="Plan of the pit" key={@only_level?.elevation else 0}>
-      <div class="benches" class.single={@only_level is not none}>
-        for bench in dashboard.mine.benches
-            if (@only_level else bench.level) == bench.level
-            key bench.level {
-          <BenchPlan bench={bench}/>
-        }
-      </div>
-    </Zoomable>
+    <Pit only_level={dashboard.filter.level} key={dashboard.filter.level?.elevation else 0}/>
     <Legend/>
     <Hatch/>
   </section>
 }
 
-const legend_fates: List<Fate> = [
-  :lost_by_plan,
-  :lost_by_digging,
-  :waste_by_plan,
-  :waste_by_digging,
-  :ore_milled,
-  :waste_dumped,
-  :not_dug,
-]
+view Pit(only_level: Level?) {
+  var zoom = Zoom()
+  live benches = dashboard.mine.benches.filter(it => (only_level else it.level) == it.level)
+
+  <div class="pit">
+    <Zoomable label="Plan of the pit" zoom={edit @zoom}>
+      <div class="benches" class.single={only_level is not none}>
+        for bench in @benches key bench.level { <BenchPlan bench={bench}/> }
+      </div>
+    </Zoomable>
+    if dashboard.inspected is some(place) and dashboard.mine.block_at(place) is some(block) {
+      // The close-up keeps to the side of the frame that its block isn't on.
+      is_on_left = fraction_across(place, only_level is not none) < @zoom.x
+      <div class="over" class.right={is_on_left}>
+        <Inspector block={block} lines={dashboard.mine.bench(place.level).lines}/>
+      </div>
+    }
+  </div>
+}
+
+// How far across the whole picture a block is, with one level on show or with four in two rows.
+fn fraction_across(place: Place, is_alone: Bool) -> F64 {
+  within_level = (F64(place.column) + 0.5) / F64(columns)
+  if is_alone { within_level } else { (F64(Int(place.level) % 2) + within_level) / 2.0 }
+}
+
+const legend_fates: List<Fate> = mistakes + [Fate.ore_milled, Fate.waste_dumped]
 
 view Legend() {
   <ul class="legend" aria-label="Legend">
@@ -49,5 +59,6 @@ view Legend() {
     }
     <li><i class="line-key planned"></i>"Planned line"</li>
     <li><i class="line-key"></i>"Dug line"</li>
+    <li><i class="swatch fate-not_dug"></i>{Fate.not_dug.label}</li>
   </ul>
 }

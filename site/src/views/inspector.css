@@ -1,0 +1,30 @@
+.inspector {
+  display: grid;
+  gap: 0.5rem;
+  padding: 0.5rem 0.85rem 0.7rem;
+  border: 1px solid var(--border);
+  border-radius: 0.6rem;
+  outline: none;
+  background: var(--popover);
+  box-shadow: 0 8px 28px #0003;
+  font-size: 0.8125rem;
+}
+
+header { display: flex; align-items: center; justify-content: space-between; }
+header button { margin-right: -0.4rem; }
+h3 { margin: 0; font-family: var(--font-heading); font-size: 1.1rem; }
+
+.overview { display: flex; align-items: center; gap: 1rem; }
+.facts { display: grid; color: var(--muted-foreground); }
+.facts b { color: var(--foreground); font-size: 1.4rem; }
+
+.close-up { flex: none; width: 9rem; border: 1px solid var(--border); border-radius: 0.4rem; }
+.piece { fill: var(--fate); }
+.undug { fill: url(#hatch); }
+.line { fill: none; stroke: var(--foreground); stroke-width: 0.09; stroke-linejoin: round; }
+.planned-line { stroke-dasharray: 0.35 0.25; }
+
+ul { margin: 0; padding: 0; list-style: none; }
+li { display: grid; grid-template-columns: 1fr 2.8rem 4.6rem; margin: 0; padding-block: 0.1rem; text-align: right; font-variant-numeric: tabular-nums; }
+.what { display: flex; align-items: center; gap: 0.4rem; text-align: left; }
+.whole { margin-top: 0.2rem; border-top: 1px solid var(--border); font-weight: 600; }

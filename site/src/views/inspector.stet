@@ -1,0 +1,80 @@
+// A close-up of one block, with the pieces that the lines cut it into.
+import icons { Icon }
+import ../dashboard
+import ../drawing/paths { path_of }
+import ../rules/block { Block, Outlines, side }
+import ../units
+
+// How much of the ground around the block is shown, in metres.
+const surround = 1.2
+
+pub view Inspector(block: Block, lines: Outlines) {
+  live dig = block.dig_by(dashboard.day)
+
+  <aside class="inspector" id="inspector" tabindex="-1" aria-label="Block {block.place.name()}">
+    <header>
+      <h3>"Block {block.place.name()}"</h3>
+      <button class="icon small ghost" aria-label="Close" on.click={dashboard.inspect(none)}>
+        <Icon name={icons.x}/>
+      </button>
+    </header>
+    <div class="overview">
+      <CloseUp block={block} lines={lines}/>
+      <div class="facts">
+        <b>{units.grade(block.grade)}</b>
+        <span>
+          if block.grade >= dashboard.cutoff {
+            "Ore at this cut-off"
+          } else {
+            "Waste at this cut-off"
+          }
+        </span>
+        if @dig is some(dig) {
+          <span>"Dug on day {dig.day}"</span>
+          <span>"{dig.excavator.label}, {dig.shift.label.lower_ascii()}"</span>
+        } else {
+          <span>"Not dug yet"</span>
+        }
+      </div>
+    </div>
+    <ul>
+      if @dig is not none {
+        for i, parcel in block.parcels(dashboard.day) key i {
+          fate = parcel.fate(dashboard.cutoff)
+          <li>
+            <span class="what"><i class="swatch fate-{fate.name}"></i>{fate.label}</span>
+            <span>{units.tonnes(parcel.tonnes)}</span>
+            <span>{units.grams(parcel.rock().gold)}</span>
+          </li>
+        }
+      }
+      <li class="whole">
+        <span class="what">"Whole block, and its gold"</span>
+        <span>{units.tonnes(block.tonnes)}</span>
+        <span>{units.grams(block.rock().gold)}</span>
+      </li>
+    </ul>
+  </aside>
+}
+
+view CloseUp(block: Block, lines: Outlines) {
+  live corner = block.place.corner()
+  live span = side + 2.0 * surround
+
+  <svg
+    class="close-up"
+    viewBox="{@corner.x - surround} {@corner.y - surround} {@span} {@span}"
+    aria-hidden="true"
+  >
+    if block.dig_by(dashboard.day) is none {
+      <path class="undug" d={path_of([block.place.square()])}/>
+    } else {
+      for i, piece in block.pieces key i {
+        fate = block.parcel(piece, dashboard.day).fate(dashboard.cutoff)
+        <path class="piece fate-{fate.name}" d={path_of(piece.patch.shards)}/>
+      }
+      <path class="line dug-line" d={path_of(lines.surveyed)}/>
+    }
+    <path class="line planned-line" d={path_of(lines.planned)}/>
+  </svg>
+}

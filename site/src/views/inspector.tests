@@ -1,0 +1,104 @@
+import test_tabs { BrowserTab, css, open_tab, wait }
+import ../reading { covers, entries, grams, tonnes_text }
+import ../rules/parcel { Fate }
+
+with test_tabs
+
+// A level's picture is measured in metres.
+fn point_at_block(tab: BrowserTab, level: Str, column: Int, row: Int) {
+  tab.point_at(css(".bench-{level} svg"), 2.5 + 5.0 * F64(column), 2.5 + 5.0 * F64(row))
+}
+
+fn pick(tab: BrowserTab, level: Str, column: Int, row: Int) {
+  point_at_block(tab, level, column, row)
+  tab.pointer_down()
+  tab.pointer_up()
+
+  // Another click straight away would be a double click, which zooms.
+  wait(1s)
+}
+
+fn wide_tab() -> BrowserTab {
+  tab = open_tab("/")
+  tab.resize(1440, 900)
+  tab
+}
+
+test "a block that's picked shows its pieces, which add up to the whole" {
+  tab = wide_tab()
+  pick(tab, "second", 9, 5)
+  pieces = entries().filter(it => it.block == "410-J6")
+  expect tab.texts(css(".inspector h3")) == ["Block 410-J6"] and pieces.size == 3
+
+  var expected = List<Text>()
+  for piece in pieces {
+    fate = Fate.from_name(piece.verdict(80)) else panic("every verdict is a fate")
+    expected.extend([Text(fate.label), tonnes_text([piece]), grams_text(grams([piece]))])
+    expect covers(tab, ".close-up .fate-{fate.name}", [piece])
+  }
+
+  expected.extend([
+    Text("Whole block, and its gold"),
+    tonnes_text(pieces),
+    grams_text(grams(pieces)),
+  ])
+  expect tab.texts(css(".inspector li > span")) == expected
+  expect tab.texts(css(".facts span"))
+    == ["Ore at this cut-off", "Dug on day 6", "Mole, night shift"]
+}
+
+fn grams_text(amount: F64) -> Text {
+  (whole, cents) = amount.to_fixed(2).cut('.')
+  "{(whole.to_int() else 0).with_commas()}.{cents else ""} g"
+}
+
+test "the close-up follows the day, and shows no survey of a block that isn't dug" {
+  tab = wide_tab()
+  pick(tab, "second", 9, 5)
+  expect tab.count(css(".dug-line")) == 1
+  tab.type("Day", "5")
+  expect tab.has_text(css(".facts"), "Not dug yet")
+  expect tab.count(css(".inspector li")) == 1 and tab.count(css(".dug-line")) == 0
+}
+
+test "the close-up closes by its button, Escape, its own block, bare ground or another level" {
+  tab = wide_tab()
+  for way in 0..5 {
+    pick(tab, "second", 9, 5)
+    expect tab.count(css(".inspector")) == 1
+    match way {
+      0 => tab.click("Close")
+      1 => tab.press("escape")
+      2 => pick(tab, "second", 9, 5)
+      3 => pick(tab, "fourth", 0, 2)
+      else => tab.click("400 level")
+    }
+
+    expect tab.count(css(".inspector")) == 0
+  }
+}
+
+test "the close-up doesn't cover its block" {
+  tab = wide_tab()
+  for (level, column) in [("first", 23), ("second", 2)] {
+    tab.press("escape")
+    pick(tab, level, column, 7)
+    expect not tab.bounding_box(css(".inspector")).overlaps(tab.bounding_box(css(".picked")))
+  }
+}
+
+test "pointing names a block, and works when the plan is zoomed, where a drag picks nothing" {
+  tab = wide_tab()
+  tab.click("410 level")
+  tab.click("Zoom in")
+  wait(1s)
+  point_at_block(tab, "second", 12, 7)
+  expect tab.has_text(css(".bench figcaption"), "410-M8")
+  tab.pointer_down()
+  point_at_block(tab, "second", 14, 8)
+  tab.pointer_up()
+  expect tab.count(css(".inspector")) == 0
+  wait(1s)
+  pick(tab, "second", 11, 6)
+  expect tab.texts(css(".inspector h3")) == ["Block 410-L7"]
+}
