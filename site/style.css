@@ -23,6 +23,13 @@
 .fate-waste_dumped, .fate-waste_avoided { --fate: light-dark(#eee9e0, #2b2825); }
 .fate-not_dug { --fate: repeating-linear-gradient(135deg, var(--hatching) 0 1px, transparent 1px 4px); }
 
+.shade-0 { --fate: light-dark(#eee9e0, #2b2825); }
+.shade-1 { --fate: light-dark(#d5e3c3, #2c4034); }
+.shade-2 { --fate: light-dark(#a5cf9f, #2c5c44); }
+.shade-3 { --fate: light-dark(#6cb787, #2e7d57); }
+.shade-4 { --fate: light-dark(#359674, #45a56e); }
+.shade-5 { --fate: light-dark(#116b5c, #8fd694); }
+
 html, body { background: var(--paper); }
 
 .page {
@@ -38,12 +45,17 @@ html, body { background: var(--paper); }
   flex-wrap: wrap;
   align-items: center;
   gap: 0.5rem 1rem;
-  padding-block: 0.8rem;
+  padding-block: 0.7rem;
+}
+
+/* The filters and the day apply to the whole page, so they stay in sight where there's room. */
+@media (width >= 68rem) {
+  .masthead { position: sticky; top: 0; z-index: 5; background: var(--paper); }
+  html { scroll-padding-top: 4rem; }
 }
 
 .masthead h1 { display: flex; align-items: center; gap: 0.5rem; margin: 0; font-size: 1.35rem; }
 .masthead h1 svg { color: var(--primary-text); }
-.masthead > p { margin: 0; color: var(--muted-foreground); font-size: 0.875rem; }
 
 .workbench { display: grid; grid-template-columns: minmax(0, 1fr) 30rem; gap: 1rem; }
 

@@ -3,7 +3,7 @@ import icons { Icon }
 import widgets/tooltips
 import ./dashboard
 import ./views/bridge { Bridge }
-import ./views/charts { Charts }
+import ./views/charts { Charts, Choices }
 import ./views/cutoff { CutoffChart }
 import ./views/flow { Flow }
 import ./views/plan { Plan }
@@ -14,7 +14,7 @@ view Page() {
   <div class="page" on.keydown.escape={dashboard.inspect(none)}>
     <header class="masthead">
       <h1><Icon name={icons.pickaxe}/>"Ore Sent to Waste"</h1>
-      <p>"Planned against dug, in a made-up gold mine"</p>
+      <Choices/>
       <Timeline/>
     </header>
     <main>

@@ -6,11 +6,17 @@ import ./rules/block { Place, parcels_of }
 import ./rules/filter { Filter }
 import ./rules/ledger { tally }
 
+pub table Colouring | label: Str {
+  fate              | "Where it went"
+  grade             | "How rich it is"
+}
+
 pub var mine = Mine(page_seed)
 pub var filter = Filter {}
 pub var cutoff: Cutoff = planned_cutoff
 pub var day: Day = last_day
 pub var is_replaying = false
+pub var colouring = Colouring.fate
 pub var inspected: Place? = none
 
 pub live blocks = @mine.blocks()
@@ -24,6 +30,7 @@ pub fn choose(next: Filter) {
 }
 
 pub fn inspect(place: Place?) { @inspected = place }
+pub fn colour_by(next: Colouring) { @colouring = next }
 pub fn set_cutoff(next: Cutoff) { @cutoff = next }
 
 pub fn set_day(next: Day) {

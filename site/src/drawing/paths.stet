@@ -32,3 +32,10 @@ pub fn fate_paths(blocks: [Block], day: Int, cutoff: Grade) -> List<Text> {
 
   paths
 }
+
+// The least grade in each shade of the plan, when it's coloured by grade.
+pub const shade_floors: List<Grade> = [0, 40, 80, 120, 200, 300]
+
+pub fn shade_of(grade: Grade) -> Int { shade_floors.count(floor => floor <= grade) - 1 }
+
+expect [0, 39, 40, 299, 300, 9000].map(shade_of) == [0, 0, 1, 4, 5, 5]

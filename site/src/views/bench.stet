@@ -1,6 +1,6 @@
 // One level of the plan. Its units are metres.
 import ../dashboard
-import ../drawing/paths { fate_paths, path_of, squares_of }
+import ../drawing/paths { fate_paths, path_of, shade_floors, shade_of, squares_of }
 import ../made_up/mine { Bench }
 import ../rules/block { Block, Place, columns, rows, side }
 import ../rules/geometry { Point }
@@ -14,8 +14,8 @@ const height = F64(rows) * side + 2.0 * margin
 pub view BenchPlan(bench: Bench) {
   var pointed: Place? = none
   live squares = squares_of(bench.blocks)
-  live chosen = bench.blocks.filter(block => dashboard.filter.admits_block(block, dashboard.day))
-  live paths = fate_paths(@chosen, dashboard.day, dashboard.cutoff)
+  live undug = bench.blocks.filter(block => block.dig_by(dashboard.day) is none)
+  live dug = bench.blocks.filter(is_dug_and_chosen)
 
   fn place_under(event: PointerEvent) -> Place? {
     metres = width / event.width
@@ -43,13 +43,14 @@ pub view BenchPlan(bench: Bench) {
       on.click={pick(place_under(event))}
     >
       <path class="floor" d={@squares}/>
-      for fate in Fate.all if fate != :not_dug {
-        <path class="rock fate-{fate.name}" d={@paths[Int(fate)]}/>
+      match dashboard.colouring {
+        :fate => <ByFate blocks={@dug}/>
+        :grade => <ByGrade blocks={@dug}/>
       }
       <path class="surveyed" d={path_of(bench.lines.surveyed)}/>
 
       // Ground that hasn't been dug has no survey, so it's drawn over the dug line to hide it.
-      <path class="rock fate-not_dug" d={@paths[Int(Fate.not_dug)]}/>
+      <path class="rock fate-not_dug" d={squares_of(@undug)}/>
       <path class="grid" d={@squares}/>
       <path class="planned" d={path_of(bench.lines.planned)}/>
       if @pointed is some(place) { <path class="pointed" d={path_of([place.square()])}/> }
@@ -58,6 +59,27 @@ pub view BenchPlan(bench: Bench) {
       }
     </svg>
   </figure>
+}
+
+fn is_dug_and_chosen(block: Block) -> Bool {
+  block.dig_by(dashboard.day) is not none and dashboard.filter.admits_block(block, dashboard.day)
+}
+
+view ByFate(blocks: [Block]) {
+  live paths = fate_paths(blocks, dashboard.day, dashboard.cutoff)
+
+  for fate in Fate.all if fate != :not_dug {
+    <path class="rock fate-{fate.name}" d={@paths[Int(fate)]}/>
+  }
+}
+
+view ByGrade(blocks: [Block]) {
+  for shade in 0..shade_floors.size {
+    <path
+      class="rock shade-{shade}"
+      d={squares_of(blocks.filter(it => shade_of(it.grade) == shade))}
+    />
+  }
 }
 
 // The fill for rock that's still in the ground. It's drawn once, for the whole page.

@@ -42,6 +42,7 @@
 .side i { height: 0.85rem; background: var(--fate); }
 
 .choices { display: flex; flex-wrap: wrap; gap: 0.35rem; }
+.choices p { margin: 0; color: var(--muted-foreground); font-size: 0.875rem; }
 .choices button:not(.ghost) { border-radius: 1rem; }
 
 @media (pointer: coarse) {

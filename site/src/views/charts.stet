@@ -97,7 +97,9 @@ pub view Choices() {
         </button>
       }
     }
-    if dashboard.filter != Filter {} {
+    if dashboard.filter == Filter {} {
+      <p>"Planned against dug, in a made-up gold mine"</p>
+    } else {
       <button class="small ghost" on.click={dashboard.choose(Filter {})}>"Clear filters"</button>
     }
   </div>

@@ -1,10 +1,11 @@
 // The plan: each level's blocks, coloured by what became of them, under the two sets of lines.
 import extra/zoomable { Zoom, Zoomable }
-import ../dashboard
+import ../dashboard { Colouring }
+import ../drawing/paths { shade_floors }
 import ../rules/block { Place, columns }
 import ../rules/parcel { Fate, Level, mistakes }
+import ../units
 import ./bench { BenchPlan, Hatch }
-import ./charts { Choices }
 import ./inspector { Inspector }
 
 pub view Plan() {
@@ -14,7 +15,17 @@ pub view Plan() {
         <h2>"Plan of lost ore and unwanted waste"</h2>
         <p>"Seen from above. Pick a 5 m block to see how it was split."</p>
       </hgroup>
-      <Choices/>
+      <div class="segmented" role="group" aria-label="Colour by">
+        for colouring in Colouring.all {
+          <button
+            class="small"
+            aria-pressed={dashboard.colouring == colouring}
+            on.click={dashboard.colour_by(colouring)}
+          >
+            {colouring.label}
+          </button>
+        }
+      </div>
     </header>
 
     // The key starts the zoom afresh when the levels on show change.
@@ -54,11 +65,23 @@ const legend_fates: List<Fate> = mistakes + [Fate.ore_milled, Fate.waste_dumped]
 
 view Legend() {
   <ul class="legend" aria-label="Legend">
-    for fate in legend_fates {
-      <li><i class="swatch fate-{fate.name}"></i>{fate.label}</li>
+    if dashboard.colouring == :fate {
+      for fate in legend_fates {
+        <li><i class="swatch fate-{fate.name}"></i>{fate.label}</li>
+      }
+    } else {
+      for shade in 0..shade_floors.size {
+        <li><i class="swatch shade-{shade}"></i>{shade_label(shade)}</li>
+      }
     }
     <li><i class="line-key planned"></i>"Planned line"</li>
     <li><i class="line-key"></i>"Dug line"</li>
     <li><i class="swatch fate-not_dug"></i>{Fate.not_dug.label}</li>
   </ul>
+}
+
+fn shade_label(shade: Int) -> Text {
+  floor = units.hundredths(shade_floors[shade])
+  next = shade_floors.get(shade + 1) else return "{floor} g/t or more"
+  "{floor} to {units.grade(next - 1)}"
 }

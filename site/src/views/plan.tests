@@ -37,3 +37,19 @@ test "each level has its own planned and dug lines" {
     expect area_of(surveyed).is_near(area_of(bench.lines.surveyed), 0.5)
   }
 }
+
+test "coloured by grade, each shade covers the chosen blocks that its legend says" {
+  tab = open_tab("/")
+  tab.click("How rich it is")
+  tab.click("Wombat")
+  chosen = dug_entries().filter(it => it.level == 420 and it.excavator == "wombat")
+  legend = tab.texts(css(".legend li"))
+  expect legend[0] == "0.00 to 0.39 g/t" and legend[5] == "3.00 g/t or more"
+  for shade, (low, high) in [(0, 39), (40, 79), (80, 119), (120, 199), (200, 299), (300, 9999)] {
+    expect covers(tab, ".bench-first .shade-{shade}", chosen.filter(it => low <= it.grade <= high))
+  }
+
+  tab.click("Where it went")
+  expect tab.count(css(".shade-0")) == 0
+    and tab.texts(css(".legend li"))[0] == "Ore lost by the plan"
+}
