@@ -6,6 +6,7 @@ import ./views/bridge { Bridge }
 import ./views/charts { Charts, Choices }
 import ./views/cutoff { CutoffChart }
 import ./views/flow { Flow }
+import ./views/pieces { Pieces }
 import ./views/plan { Plan }
 import ./views/summary { Summary }
 import ./views/timeline { Timeline }
@@ -24,6 +25,7 @@ view Page() {
         <div class="controls"><CutoffChart/><Charts/></div>
       </div>
       <div class="workbench"><Bridge/><Flow/></div>
+      <Pieces/>
     </main>
     <tooltips.Tooltips/>
   </div>

@@ -56,7 +56,7 @@ test "the close-up follows the day, and shows no survey of a block that isn't du
   tab = wide_tab()
   pick(tab, "second", 9, 5)
   expect tab.count(css(".dug-line")) == 1
-  tab.type("Day", "5")
+  tab.type("Survey day", "5")
   expect tab.has_text(css(".facts"), "Not dug yet")
   expect tab.count(css(".inspector li")) == 1 and tab.count(css(".dug-line")) == 0
 }

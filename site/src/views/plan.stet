@@ -9,7 +9,7 @@ import ./bench { BenchPlan, Hatch }
 import ./inspector { Inspector }
 
 pub view Plan() {
-  <section class="panel plan" aria-label="Plan">
+  <section class="panel plan" id="plan" aria-label="Plan">
     <header>
       <hgroup>
         <h2>"Plan of lost ore and unwanted waste"</h2>

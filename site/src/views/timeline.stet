@@ -16,7 +16,7 @@ pub view Timeline() {
     </button>
     <input
       type="range"
-      aria-label="Day"
+      aria-label="Survey day"
       aria-valuetext={@caption}
       min="0"
       max={last_day}

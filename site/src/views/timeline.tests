@@ -5,7 +5,7 @@ with test_tabs
 
 test "on an earlier day, only the rock that had been dug by then is counted" {
   tab = open_tab("/")
-  tab.type("Day", "6")
+  tab.type("Survey day", "6")
   expect tab.texts(css(".day")) == ["End of day 6"]
   expect_summary(tab, dug_entries(day: 6), 80)
   undug = entries().filter(it => it.day > 6)
@@ -15,7 +15,7 @@ test "on an earlier day, only the rock that had been dug by then is counted" {
 
 test "before any digging nothing is lost, even at the lowest cut-off" {
   tab = open_tab("/")
-  tab.type("Day", "0")
+  tab.type("Survey day", "0")
   tab.type("Cut-off", "40")
   expect tab.is_visible("Before digging")
     and tab.is_visible("None of this rock has reached the mill.")
@@ -28,22 +28,22 @@ test "before any digging nothing is lost, even at the lowest cut-off" {
 test "a replay starts from the beginning, pauses, goes on, and stops at the last survey" {
   tab = open_tab("/")
   tab.click("Replay")
-  expect tab.value("Day") == "0"
+  expect tab.value("Survey day") == "0"
   wait(1600ms)
   tab.click("Pause")
   wait(5s)
-  expect tab.value("Day") == "3"
+  expect tab.value("Survey day") == "3"
   tab.click("Play")
   wait(600ms)
-  expect tab.value("Day") == "4"
+  expect tab.value("Survey day") == "4"
   wait(20s)
-  expect tab.value("Day") == "15" and tab.is_visible("Replay")
+  expect tab.value("Survey day") == "15" and tab.is_visible("Replay")
 }
 
 test "choosing a day stops a replay" {
   tab = open_tab("/")
   tab.click("Replay")
-  tab.type("Day", "9")
+  tab.type("Survey day", "9")
   wait(2s)
-  expect tab.value("Day") == "9" and tab.is_visible("Play")
+  expect tab.value("Survey day") == "9" and tab.is_visible("Play")
 }

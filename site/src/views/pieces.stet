@@ -1,0 +1,75 @@
+// A table of every piece of rock that went to the wrong place.
+import browser
+import icons { Icon }
+import extra/data_table { Query }
+import ../dashboard
+import ../rules/misplaced { Misplaced, headings, misplaced_pieces, spreadsheet }
+import ../units
+
+const column_fields: List<Text> = [
+  "block", "fate", "tonnes", "grade", "gold", "day", "shift", "excavator",
+]
+
+pub view Pieces() {
+  var query = Query { page_size: 10 }
+  live pieces =
+    misplaced_pieces(dashboard.blocks, dashboard.filter, dashboard.day, dashboard.cutoff)
+  live columns =
+    List.filled_by(headings.size, i => data_table.column(column_fields[i], headings[i]))
+  live table = data_table.table(
+    @pieces,
+    piece => piece.id(),
+    @columns,
+    @query,
+    default_sort: "-tonnes",
+    on.query: @query = value,
+  )
+
+  fn download() {
+    Files.download(File([spreadsheet(@table.matching_rows())], "misplaced-rock.csv"))
+  }
+
+  <section class="panel pieces" aria-label="Misplaced pieces">
+    <header>
+      <hgroup>
+        <h2>"Every piece that went to the wrong place"</h2>
+        <p>"Press a block's name to find it on the plan."</p>
+      </hgroup>
+      <button class="small" disabled={@pieces.is_empty()} on.click={download()}>
+        <Icon name={icons.download}/> "Download CSV"
+      </button>
+    </header>
+    <data_table.Table
+      table={@table}
+      label="Misplaced pieces"
+      empty="None of this rock went to the wrong place."
+    >
+      view cell(piece, field) { <Cell piece={piece} field={field}/> }
+    </data_table.Table>
+    <data_table.Footer table={@table}/>
+  </section>
+}
+
+view Cell(piece: Misplaced, field: Str) {
+  match field {
+    "block" => <button class="link" on.click={await show_on_plan(piece.block)}>
+      {piece.block}
+    </button>
+    "fate" => <span class="fate">
+      <i class="swatch fate-{piece.fate.name}"></i>{piece.fate.label}
+    </span>
+    "tonnes" => "{piece.tonnes.with_commas()}"
+    "grade" => "{units.hundredths(piece.grade.units)}"
+    "gold" => "{units.hundredths(piece.gold.units)}"
+    "day" => "{piece.day}"
+    "shift" => "{piece.shift.label}"
+    else => "{piece.excavator.label}"
+  }
+}
+
+fn show_on_plan(name: Text) {
+  dashboard.inspect(dashboard.blocks.first_where(block => block.place.name() == name)?.place)
+  await next_draw()
+  Window.scroll_to("plan")
+  Window.focus("inspector")
+}

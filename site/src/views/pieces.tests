@@ -1,0 +1,65 @@
+import test_tabs { css, open_tab }
+import ../reading { Entry, dug_entries, weight }
+import ../rules/parcel { Fate }
+
+with test_tabs
+
+fn wrongly_sent(dug: [Entry], cutoff: Int) -> List<Entry> {
+  dug.filter(it => (it.grade >= cutoff) != it.is_milled).sorted_by(it => -it.tonnes)
+}
+
+fn cells(entry: Entry, cutoff: Int) -> List<Text> {
+  fate = Fate.from_name(entry.verdict(cutoff)) else panic("every verdict is a fate")
+  grade = F64(entry.grade) / 100.0
+  gold = grade * F64(entry.tonnes)
+  [
+    entry.block,
+    fate.label,
+    "{entry.tonnes}",
+    grade.to_fixed(2),
+    gold.to_fixed(2),
+    "{entry.day}",
+    "Night shift",
+    "Mole",
+  ]
+}
+
+test "the table and its download list the chosen rock's misplaced pieces, heaviest first" {
+  tab = open_tab("/")
+  for bar in ["Night shift", "Mole"] { tab.click(bar) }
+  tab.type("Cut-off", "70")
+  tab.type("Survey day", "12")
+  chosen = dug_entries(day: 12).filter(it => it.shift == "night" and it.excavator == "mole")
+  expected = wrongly_sent(chosen, 70).map(entry => cells(entry, 70))
+  expect expected.size > 10
+  expect tab.texts(css(".pieces tbody td")).map(it => it.replace(",", ""))
+    == expected[..10].flat_map(row => row)
+
+  tab.click("Download CSV")
+  lines = tab.downloads()[0].text().lines()
+  expect lines[0].ends_with("Block,What happened,Tonnes,Grade (g/t),Gold (g),Day,Shift,Excavator")
+  expect lines[1..].map(line => Text(line)) == expected.map(row => row.join(","))
+}
+
+test "a block's name finds it on the plan" {
+  tab = open_tab("/")
+  tab.resize(1440, 900)
+  name = wrongly_sent(dug_entries(), 80)[0].block
+  tab.click(name)
+  expect tab.texts(css(".inspector h3")) == ["Block {name}"] and tab.is_focused(css(".inspector"))
+  expect 0.0 < tab.bounding_box(css(".picked")).y < 900.0
+}
+
+test "a filter that leaves fewer pages doesn't strand the table on an empty one" {
+  tab = open_tab("/")
+  for _ in 0..3 { tab.click("Next page") }
+  for bar in ["390 level", "Day shift", "Mole"] { tab.click(bar) }
+  expect tab.count(css(".pieces tbody .fate")) > 0
+}
+
+test "with nothing dug, the table says so and there's nothing to download" {
+  tab = open_tab("/")
+  tab.type("Survey day", "0")
+  expect tab.has_text(css(".pieces"), "None of this rock went to the wrong place.")
+  expect tab.is_disabled("Download CSV")
+}
