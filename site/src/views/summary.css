@@ -16,7 +16,7 @@
 }
 
 .headline b { white-space: nowrap; }
-.headline p { margin: 0; color: var(--muted-foreground); }
+.headline p { min-height: 2lh; margin: 0; color: var(--muted-foreground); }
 
 .mistake { gap: 0.25rem; padding-block: 0.65rem; font-size: 0.8125rem; }
 .mistake h3 { margin: 0; font-size: inherit; }

@@ -1,5 +1,7 @@
 // The headline, and the figures beside it.
 import ../dashboard
+import ../rules/filter { Filter }
+import ../rules/finding { least_accurate }
 import ../rules/parcel { Fate }
 import ../rules/rock { Grade, Rock }
 import ../units
@@ -34,7 +36,7 @@ view Headline(received: Grade?, planned: Grade?) {
           "The plan promised " <b>{units.grade(promised)}</b> ". The mill got "
           <b>{units.grade(actual)}</b> "."
         </h2>
-        <p>{comparison(actual, promised)}</p>
+        <p>"{comparison(actual, promised)} " <Finding/></p>
       }
       (some(actual), none) => {
         <h2>"The mill got " <b>{units.grade(actual)}</b> "."</h2>
@@ -49,13 +51,29 @@ view Headline(received: Grade?, planned: Grade?) {
 }
 
 fn comparison(received: Grade, planned: Grade) -> Text {
-  if received == planned {
-    return "Digging off the line left the mill's grade as it was planned."
-  }
+  if received == planned { return "The mill got the grade that was planned." }
+  gap = units.grams((planned - received).abs())
+  effect = if received < planned { "took {gap} of gold from" } else { "added {gap} of gold to" }
+  "Digging off the line {effect} its average tonne."
+}
 
-  gap = (planned - received).abs()
-  direction = if received < planned { "poorer" } else { "richer" }
-  "Digging off the line made the mill's rock {units.grade(gap)} {direction}, in grams of gold a tonne."
+view Finding() {
+  live is_one_crew = dashboard.filter.shift is not none and dashboard.filter.excavator is not none
+  live worst = least_accurate(dashboard.chosen_parcels)
+
+  if not @is_one_crew and @worst is some(crew) {
+    <button
+      class="link"
+      on.click={dashboard.choose(Filter {
+        ..dashboard.filter,
+        shift: crew.shift,
+        excavator: crew.excavator,
+      })}
+    >
+      "{crew.excavator.label} on {crew.shift.label.lower_ascii()}"
+    </button>
+    " strayed most, with {units.percent(crew.off_line, crew.dug)} of its rock off the line."
+  }
 }
 
 view Mistake(title: Str, note: Str, total: Rock, by_plan: Fate, by_digging: Fate) {
@@ -77,4 +95,4 @@ view Mistake(title: Str, note: Str, total: Rock, by_plan: Fate, by_digging: Fate
   </div>
 }
 
-expect comparison(200, 190).contains("0.10 g/t richer") and comparison(7, 7).contains("as it was")
+expect comparison(200, 190).contains("added 0.10 g") and comparison(7, 7).contains("was planned")

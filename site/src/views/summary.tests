@@ -1,5 +1,5 @@
 import test_tabs { css, open_tab }
-import ../reading { dug_entries, expect_summary }
+import ../reading { dug_entries, expect_summary, percent_text }
 
 with test_tabs
 
@@ -7,11 +7,21 @@ test "the summary matches a plain model of the accounts" {
   tab = open_tab("/")
   expect_summary(tab, dug_entries(), 80)
   expect tab.texts(css(".headline h2")) == ["The plan promised 2.00 g/t. The mill got 1.86 g/t."]
-  expect tab.has_text(css(".headline p"), "0.14 g/t poorer")
+  expect tab.has_text(css(".headline p"), "took 0.14 g of gold")
   expect tab.texts(css(".mistake li")) == [
     "13,421 t built into the plan",
     "6,260 t dug off the line",
     "13,756 t built into the plan",
     "20,065 t dug off the line",
   ]
+}
+
+test "the headline names the crew that strayed most, and its link shows just their rock" {
+  tab = open_tab("/")
+  crew = dug_entries().filter(it => it.excavator == "wombat" and it.shift == "night")
+  share = percent_text(crew.filter(it => it.is_planned != it.is_milled), crew)
+  expect tab.has_text(css(".headline p"), "strayed most, with {share} of its rock")
+  tab.click("Wombat on night shift")
+  expect_summary(tab, crew, 80)
+  expect not tab.has_text(css(".headline p"), "strayed most")
 }
