@@ -1,6 +1,6 @@
 // What the person has chosen, and the figures that follow from it.
+import ./address
 import ./drawing/curves { Cutoff }
-import ./made_up/geology { planned_cutoff }
 import ./made_up/mine { Day, Mine, last_day, page_seed }
 import ./rules/block { Place, parcels_of }
 import ./rules/filter { Filter }
@@ -12,9 +12,9 @@ pub table Colouring | label: Str {
 }
 
 pub var mine = Mine(page_seed)
-pub var filter = Filter {}
-pub var cutoff: Cutoff = planned_cutoff
-pub var day: Day = last_day
+pub var filter = address.read_choices().filter
+pub var cutoff: Cutoff = address.read_choices().cutoff
+pub var day: Day = address.read_choices().day
 pub var is_replaying = false
 pub var colouring = Colouring.fate
 pub var inspected: Place? = none
@@ -52,4 +52,12 @@ task replay {
   }
 
   @is_replaying = false
+}
+
+task keep_address {
+  restart on @filter, @cutoff, @day
+
+  // Browsers limit how often an address may change, so this waits for a drag to settle.
+  await sleep(300ms)
+  address.write_choices(address.Choices { filter: @filter, cutoff: @cutoff, day: @day })
 }
