@@ -12,7 +12,7 @@ import ./views/summary { Summary }
 import ./views/timeline { Timeline }
 
 view Page() {
-  <div class="page" on.keydown.escape={dashboard.inspect(none)}>
+  <div class="page" on.keydown.escape={dashboard.stop_inspecting()}>
     <header class="masthead">
       <h1><Icon name={icons.pickaxe}/>"Ore Sent to Waste"</h1>
       <Choices/>

@@ -29,7 +29,19 @@ pub fn choose(next: Filter) {
   if next.level is some(level) and @inspected?.level != level { @inspected = none }
 }
 
-pub fn inspect(place: Place?) { @inspected = place }
+// The close-up takes the focus, so that its arrow keys work at once.
+pub fn inspect(place: Place) {
+  @inspected = place
+  Window.focus("inspector")
+}
+
+pub fn stop_inspecting() { @inspected = none }
+
+// Moves the close-up to a neighbouring block, unless the pit ends there.
+pub fn inspect_neighbour(east: Int, south: Int) {
+  next = @inspected?.moved(east, south) else return
+  if @mine.block_at(next) is not none { @inspected = next }
+}
 pub fn colour_by(next: Colouring) { @colouring = next }
 pub fn set_cutoff(next: Cutoff) { @cutoff = next }
 

@@ -18,6 +18,10 @@ pub fn Place.at(level: Level, point: Point) -> Place? {
   Place { level, column, row }
 }
 
+pub fn Place.moved(self, east: Int, south: Int) -> Place? {
+  Place { level: @level, column: try Column.of(@column + east), row: try Row.of(@row + south) }
+}
+
 pub fn Place.corner(self) -> Point { Point { x: F64(@column), y: F64(@row) } * side }
 pub fn Place.square(self) -> Polygon { Polygon.square(@corner(), side) }
 

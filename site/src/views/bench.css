@@ -23,3 +23,5 @@ figcaption small { display: block; width: fit-content; background: var(--card); 
 .pointed, .picked { fill: none; stroke: var(--foreground); stroke-linejoin: round; }
 .pointed { stroke-width: var(--line-width, 0.32); }
 .picked { stroke-width: calc(2.5 * var(--line-width, 0.32)); }
+.bench svg:focus-visible { outline-offset: -2px; }
+.bench svg:focus:not(:focus-visible) { outline: none; }

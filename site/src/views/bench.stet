@@ -13,6 +13,7 @@ const height = F64(rows) * side + 2.0 * margin
 
 pub view BenchPlan(bench: Bench) {
   var pointed: Place? = none
+  live middle = Place { level: bench.level, column: columns / 2, row: rows / 2 }
   live squares = squares_of(bench.blocks)
   live undug = bench.blocks.filter(block => block.dig_by(dashboard.day) is none)
   live dug = bench.blocks.filter(is_dug_and_chosen)
@@ -24,7 +25,7 @@ pub view BenchPlan(bench: Bench) {
   }
 
   fn pick(place: Place?) {
-    dashboard.inspect(if place == dashboard.inspected { none } else { place })
+    if place is some(other) and place != dashboard.inspected { dashboard.inspect(other) } else { dashboard.stop_inspecting() }
   }
 
   <figure class="bench bench-{bench.level.name}">
@@ -36,11 +37,14 @@ pub view BenchPlan(bench: Bench) {
     </figcaption>
     <svg
       viewBox="{-margin} {-margin} {width} {height}"
-      role="img"
-      aria-label="Plan of the {bench.level.label}"
+      role="button"
+      tabindex="0"
+      aria-label="Pick a block on the {bench.level.label}"
       on.pointermove={@pointed = place_under(event)}
       on.pointerleave={@pointed = none}
       on.click={pick(place_under(event))}
+      on.keydown.enter.prevent={dashboard.inspect(@middle)}
+      on.keydown.space.prevent={dashboard.inspect(@middle)}
     >
       <path class="floor" d={@squares}/>
       match dashboard.colouring {

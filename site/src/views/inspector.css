@@ -11,6 +11,7 @@
 }
 
 header { display: flex; align-items: center; justify-content: space-between; }
+header small { margin: 0 0.5rem 0 auto; color: var(--muted-foreground); font-size: 0.72rem; }
 header button { margin-right: -0.4rem; }
 h3 { margin: 0; font-family: var(--font-heading); font-size: 1.1rem; }
 

@@ -11,10 +11,21 @@ const surround = 1.2
 pub view Inspector(block: Block, lines: Outlines) {
   live dig = block.dig_by(dashboard.day)
 
-  <aside class="inspector" id="inspector" tabindex="-1" aria-label="Block {block.place.name()}">
+  <aside
+    class="inspector"
+    id="inspector"
+    tabindex="-1"
+    aria-label="Block {block.place.name()}"
+    aria-live="polite"
+    on.keydown.left.prevent={dashboard.inspect_neighbour(-1, 0)}
+    on.keydown.right.prevent={dashboard.inspect_neighbour(1, 0)}
+    on.keydown.up.prevent={dashboard.inspect_neighbour(0, -1)}
+    on.keydown.down.prevent={dashboard.inspect_neighbour(0, 1)}
+  >
     <header>
       <h3>"Block {block.place.name()}"</h3>
-      <button class="icon small ghost" aria-label="Close" on.click={dashboard.inspect(none)}>
+      <small class="wide-only">"Arrow keys move"</small>
+      <button class="icon small ghost" aria-label="Close" on.click={dashboard.stop_inspecting()}>
         <Icon name={icons.x}/>
       </button>
     </header>

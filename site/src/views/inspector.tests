@@ -102,3 +102,13 @@ test "pointing names a block, and works when the plan is zoomed, where a drag pi
   pick(tab, "second", 11, 6)
   expect tab.texts(css(".inspector h3")) == ["Block 410-L7"]
 }
+
+test "the keyboard can pick a block and walk to any other, but not out of the pit" {
+  tab = open_tab("/")
+  tab.press_in("Pick a block on the 400 level", "enter")
+  expect tab.texts(css(".inspector h3")) == ["Block 400-N9"]
+  for key in ["left", "left", "right", "up"] { tab.press(key) }
+  expect tab.texts(css(".inspector h3")) == ["Block 400-M8"]
+  for _ in 0..9 { tab.press("down") }
+  expect tab.texts(css(".inspector h3")) == ["Block 400-M15"]
+}

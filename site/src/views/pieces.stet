@@ -52,9 +52,7 @@ pub view Pieces() {
 
 view Cell(piece: Misplaced, field: Str) {
   match field {
-    "block" => <button class="link" on.click={await show_on_plan(piece.block)}>
-      {piece.block}
-    </button>
+    "block" => <button class="link" on.click={show_on_plan(piece.block)}>{piece.block}</button>
     "fate" => <span class="fate">
       <i class="swatch fate-{piece.fate.name}"></i>{piece.fate.label}
     </span>
@@ -67,9 +65,8 @@ view Cell(piece: Misplaced, field: Str) {
   }
 }
 
-fn show_on_plan(name: Text) {
-  dashboard.inspect(dashboard.blocks.first_where(block => block.place.name() == name)?.place)
-  await next_draw()
+fn show_on_plan(name: Str) {
+  block = dashboard.blocks.first_where(it => it.place.name() == name) else return
   Window.scroll_to("plan")
-  Window.focus("inspector")
+  dashboard.inspect(block.place)
 }
