@@ -6,6 +6,7 @@ import ./views/bridge { Bridge }
 import ./views/charts { Charts, Choices }
 import ./views/cutoff { CutoffChart }
 import ./views/flow { Flow }
+import ./views/guide { GuideButton }
 import ./views/pieces { Pieces }
 import ./views/plan { Plan }
 import ./views/summary { Summary }
@@ -17,6 +18,7 @@ view Page() {
       <h1><Icon name={icons.pickaxe}/>"Ore Sent to Waste"</h1>
       <Choices/>
       <Timeline/>
+      <GuideButton/>
     </header>
     <main>
       <Summary/>

@@ -69,7 +69,7 @@ pub const mistakes: List<Fate> = [
   :lost_by_plan, :lost_by_digging, :waste_by_plan, :waste_by_digging,
 ]
 
-table fate_when(is_ore: Bool, planned: Destination, sent: Destination?) -> Fate {
+pub table fate_when(is_ore: Bool, planned: Destination, sent: Destination?) -> Fate {
   _     | _     | none        => :not_dug
   true  | :mill | some(:mill) => :ore_milled
   true  | :mill | some(:dump) => :lost_by_digging

@@ -42,6 +42,8 @@ li:not(.total) .tonnes { color: var(--muted-foreground); }
 .scale span { grid-area: 1 / 3; }
 .scale span:last-child { text-align: right; }
 
+.note { margin: 0; color: var(--muted-foreground); font-size: 0.8125rem; }
+
 @media (width < 40rem) {
   li { grid-template-columns: minmax(0, 1fr) auto 4.2rem; column-gap: 0.5rem; padding-top: 0.2rem; font-size: 0.8125rem; }
   li:not(.total) .label { padding-left: 0; }

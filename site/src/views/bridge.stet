@@ -28,6 +28,10 @@ pub view Bridge() {
       <span>{units.grade(@scale.low)}</span>
       <span>{units.grade(@scale.high)}</span>
     </p>
+    <p class="note">
+      "Losing ore raises the grade if that ore is poorer than the rest, though its gold is still gone. "
+      "Luck is digging off the line where the line was wrong."
+    </p>
   </section>
 }
 

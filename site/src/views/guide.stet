@@ -1,0 +1,65 @@
+// A short guide to the page's words and colours.
+import icons { Icon }
+import widgets/dialog
+import ../rules/parcel { Destination, fate_when }
+
+pub view GuideButton() {
+  var is_open = false
+
+  <button class="small ghost" on.click={@is_open = true}>
+    <Icon name={icons.book_open}/> "How to read this"
+  </button>
+  if @is_open {
+    <dialog.Dialog class="guide" aria-label="How to read this" on.close={@is_open = false}>
+      <Guide/>
+      <footer>
+        <button class="primary" on.click={@is_open = false}>"Back to the mine"</button>
+      </footer>
+    </dialog.Dialog>
+  }
+}
+
+view Guide() {
+  <h2 tabindex="-1" autofocus>"How to read this"</h2>
+  <p>
+    "A rock's " <b>"grade"</b> " is its grams of gold in a tonne, or g/t. Rock that reaches the "
+    <b>"cut-off"</b>
+    " grade is "
+    <b>"ore"</b>
+    ", and worth milling. The rest is "
+    <b>"waste"</b> "."
+  </p>
+  <p>
+    "The two look alike, so planners draw a line around the ore. Crews dig along it as well as they "
+    "can, and what's inside the line that they dig goes to the mill. The rest goes to the dump."
+  </p>
+  <Fates/>
+  <p>
+    "A mistake is " <b>"the plan's"</b> " if the rock went just where the plan sent it, and "
+    <b>"the digging's"</b> " if it didn't. It's " <b>"luck"</b> " when the two mistakes cancel out."
+  </p>
+  <p>
+    "Moving the cut-off moves no rock. It changes only what counts as ore, and so who's to blame. "
+    "Rock that hasn't been dug is left out of every comparison."
+  </p>
+}
+
+// Each column is a part of the diagram, with where the plan sends it and where it went.
+const regions: List<(Destination, Destination)> = [
+  (:mill, :dump), (:mill, :mill), (:dump, :mill), (:dump, :dump),
+]
+
+view Fates() {
+  <figure class="fates">
+    <span class="ring planned"><span>"Inside the planned line"</span></span>
+    <span class="ring dug"><span>"Inside the dug line"</span></span>
+    for row, is_ore in [true, false] key row {
+      for column, (planned, sent) in regions key column {
+        fate = fate_when(is_ore, planned, sent)
+        <span class="cell fate-{fate.name}" style.grid-area="{row + 2} / {column + 1}">
+          {fate.label}
+        </span>
+      }
+    }
+  </figure>
+}
