@@ -57,7 +57,7 @@ html, body { background: var(--paper); }
 .masthead h1 { display: flex; align-items: center; gap: 0.5rem; margin: 0; font-size: 1.35rem; }
 .masthead h1 svg { color: var(--primary-text); }
 
-.workbench { display: grid; grid-template-columns: minmax(0, 1fr) 30rem; gap: 1rem; }
+.workbench { display: grid; grid-template-columns: minmax(0, 1fr) clamp(25rem, 32vw, 30rem); gap: 1rem; }
 
 .controls { display: grid; grid-template-columns: minmax(0, 1fr); gap: 1rem; }
 
@@ -65,7 +65,7 @@ html, body { background: var(--paper); }
   display: flex;
   flex-direction: column;
   gap: 0.6rem;
-  min-width: 0;
+  container-type: inline-size;
   padding: 0.9rem 1.1rem;
   border: 1px solid var(--border);
   border-radius: 0.75rem;
@@ -96,4 +96,10 @@ html, body { background: var(--paper); }
 
 @media (width < 68rem) {
   .workbench { grid-template-columns: minmax(0, 1fr); }
+  .controls { grid-template-columns: repeat(auto-fit, minmax(min(22rem, 100%), 1fr)); }
+  .masthead { padding-bottom: 1rem; }
+}
+
+@media (width < 30rem) {
+  .panel { padding-inline: 0.75rem; }
 }

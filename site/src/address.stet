@@ -1,5 +1,5 @@
-// Keeps the filters, the cut-off and the day in the page's address, so that a link or a reload shows
-// the same figures.
+// Keeps the filters, the cut-off and the day in the page's address, so that a link or a reload
+// shows the same figures.
 import router
 import ./drawing/curves { Cutoff }
 import ./made_up/geology { planned_cutoff }
@@ -29,5 +29,7 @@ pub fn write_choices(choices: Choices) {
   level = if choices.filter.level is some(chosen) { "{chosen.elevation}" } else { "all" }
   shift = choices.filter.shift?.name else "all"
   excavator = choices.filter.excavator?.name else "all"
-  router.replace("?level={level}&shift={shift}&excavator={excavator}&cutoff={choices.cutoff}&day={choices.day}")
+  router.replace(
+    "?level={level}&shift={shift}&excavator={excavator}&cutoff={choices.cutoff}&day={choices.day}"
+  )
 }

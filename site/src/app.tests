@@ -22,3 +22,18 @@ test "nonsense in the address is ignored, and the rest is kept" {
   tab = open_tab("/?level=12&shift=night&excavator=%00&cutoff=9999&day=-1")
   expect_summary(tab, dug_entries().filter(it => it.shift == "night"), 80)
 }
+
+test "the page fits a phone, a tablet and a laptop, with every filter on" {
+  tab = open_tab("/?level=410&shift=evening&excavator=wombat")
+  for width in [360, 800, 1100, 1300] {
+    tab.resize(width, 800)
+    expect not tab.overflows_horizontally(css("html"))
+    expect not tab.overflows_horizontally(css(".charts"))
+      and not tab.overflows_horizontally(css(".plan"))
+  }
+}
+
+test "no run of random steps makes the page panic" {
+  set_time_limit(120s)
+  open_tab("/").run_random_steps(40)
+}

@@ -42,6 +42,7 @@ pub fn inspect_neighbour(east: Int, south: Int) {
   next = @inspected?.moved(east, south) else return
   if @mine.block_at(next) is not none { @inspected = next }
 }
+
 pub fn colour_by(next: Colouring) { @colouring = next }
 pub fn set_cutoff(next: Cutoff) { @cutoff = next }
 

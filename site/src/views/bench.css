@@ -25,3 +25,8 @@ figcaption small { display: block; width: fit-content; background: var(--card); 
 .picked { stroke-width: calc(2.5 * var(--line-width, 0.32)); }
 .bench svg:focus-visible { outline-offset: -2px; }
 .bench svg:focus:not(:focus-visible) { outline: none; }
+
+@container (width < 47rem) {
+  .bench { padding-top: 0.9rem; }
+  figcaption { top: 0; display: flex; gap: 0.4rem; font-size: 0.75rem; }
+}

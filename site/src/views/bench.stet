@@ -25,7 +25,11 @@ pub view BenchPlan(bench: Bench) {
   }
 
   fn pick(place: Place?) {
-    if place is some(other) and place != dashboard.inspected { dashboard.inspect(other) } else { dashboard.stop_inspecting() }
+    if place is some(other) and place != dashboard.inspected {
+      dashboard.inspect(other)
+    } else {
+      dashboard.stop_inspecting()
+    }
   }
 
   <figure class="bench bench-{bench.level.name}">

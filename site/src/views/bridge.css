@@ -44,7 +44,7 @@ li:not(.total) .tonnes { color: var(--muted-foreground); }
 
 .note { margin: 0; color: var(--muted-foreground); font-size: 0.8125rem; }
 
-@media (width < 40rem) {
+@container (width < 37rem) {
   li { grid-template-columns: minmax(0, 1fr) auto 4.2rem; column-gap: 0.5rem; padding-top: 0.2rem; font-size: 0.8125rem; }
   li:not(.total) .label { padding-left: 0; }
   .track { grid-area: 2 / 1 / 3 / -1; height: 1.1rem; }

@@ -25,8 +25,10 @@ pub view Bridge() {
       }
     </ol>
     <p class="scale" aria-hidden="true">
-      <span>{units.grade(@scale.low)}</span>
-      <span>{units.grade(@scale.high)}</span>
+      if not @grades.is_empty() {
+        <span>{units.grade(@scale.low)}</span>
+        <span>{units.grade(@scale.high)}</span>
+      }
     </p>
     <p class="note">
       "Losing ore raises the grade if that ore is poorer than the rest, though its gold is still gone. "

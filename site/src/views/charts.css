@@ -49,7 +49,7 @@
   .bar { height: 2.25rem; }
 }
 
-@media (width < 30rem) {
+@container (width < 24rem) {
   .heads, .bar { grid-template-columns: 5.2rem 3.2rem 1fr 1fr 3.2rem 2.7rem; font-size: 0.72rem; }
   .lost, .unwanted { font-size: inherit; }
 }

@@ -38,3 +38,9 @@ text { fill: var(--muted-foreground); font-size: 11px; font-variant-numeric: tab
 .plot input::-moz-range-thumb { width: var(--thumb); height: 12rem; border: 0; }
 
 .blame { margin: 0; font-size: 0.8125rem; }
+
+@container (width < 24rem) {
+  .cutoff > header { flex-wrap: nowrap; gap: 0; }
+  text { font-size: 12px; }
+  .caption, .grip text { font-size: 14px; }
+}

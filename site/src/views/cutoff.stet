@@ -20,7 +20,7 @@ pub view CutoffChart() {
     <header>
       <hgroup>
         <h2>"What's worth milling?"</h2>
-        <p>"Drag the cut-off. Rock at least that rich is ore."</p>
+        <p>"Drag the least grade that counts as ore."</p>
       </hgroup>
       <button
         class="small ghost"
@@ -95,5 +95,5 @@ fn blame(accounts: Ledger) -> Text {
     return "At this cut-off, none of this rock went to the wrong place."
   }
 
-  "{units.tonnes(total)} went to the wrong place, {units.percent(by_digging, total)} of it by digging off the line."
+  "{units.tonnes(total)} went to the wrong place, {units.percent(by_digging, total)} of it by digging."
 }

@@ -20,7 +20,7 @@ test "a new cut-off sorts the same tonnes afresh, in the summary and on the plan
   wrong = dug.filter(it => (it.grade >= cutoff) != it.is_milled)
   share = percent_text(wrong.filter(it => it.is_planned != it.is_milled), wrong)
   expect tab.texts(css(".blame"))
-    == ["{tonnes_text(wrong)} went to the wrong place, {share} of it by digging off the line."]
+    == ["{tonnes_text(wrong)} went to the wrong place, {share} of it by digging."]
 }
 
 // Reads a band's height at a cut-off in tonnes, by the chart's own top label.

@@ -34,7 +34,13 @@ pub view Flow() {
           data-tip="{fate.label}: {units.tonnes(@accounts.of(fate).tonnes)}"
         />
       }
-      for end in End.all { <Post end={end} ledger={@accounts}/> }
+      if @accounts.dug().tonnes == 0 {
+        <text class="nothing" x={width / 2.0} y={thickness / 2.0}>
+          "None of this rock has been dug yet."
+        </text>
+      } else {
+        for end in End.all { <Post end={end} ledger={@accounts}/> }
+      }
     </svg>
     <p class="in-ground">
       <i class="swatch fate-not_dug"></i>

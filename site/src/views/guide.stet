@@ -6,8 +6,8 @@ import ../rules/parcel { Destination, fate_when }
 pub view GuideButton() {
   var is_open = false
 
-  <button class="small ghost" on.click={@is_open = true}>
-    <Icon name={icons.book_open}/> "How to read this"
+  <button class="small ghost opener" aria-label="How to read this" on.click={@is_open = true}>
+    <Icon name={icons.book_open}/> <span class="wide-only">"How to read this"</span>
   </button>
   if @is_open {
     <dialog.Dialog class="guide" aria-label="How to read this" on.close={@is_open = false}>

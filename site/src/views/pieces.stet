@@ -42,6 +42,8 @@ pub view Pieces() {
     <data_table.Table
       table={@table}
       label="Misplaced pieces"
+      class="pin-first"
+      cards={false}
       empty="None of this rock went to the wrong place."
     >
       view cell(piece, field) { <Cell piece={piece} field={field}/> }

@@ -1,5 +1,3 @@
-.plan { container-type: inline-size; }
-
 .benches {
   display: grid;
   width: 100cqw;
@@ -29,7 +27,15 @@
 .line-key { width: 1.25rem; border-top: 2px solid var(--foreground); }
 .line-key.planned { border-top-style: dashed; }
 
-@media (width < 50rem) {
+@container (width < 47rem) {
+  .legend { grid-template-rows: repeat(3, auto); }
+
+  /* This leaves the zoom buttons a strip of their own. */
+  .benches { padding-bottom: 2.75rem; }
+}
+
+@container (width < 36rem) {
+  .benches.single { --line-width: 0.35; }
   .over { position: static; width: auto; margin-top: 0.5rem; }
-  .legend { grid-auto-flow: row; grid-template-columns: auto auto; }
+  .legend { grid-template-rows: repeat(6, auto); column-gap: 0.5rem; justify-content: stretch; }
 }

@@ -1,6 +1,6 @@
 .summary {
   display: grid;
-  grid-template-columns: minmax(0, 1fr) 21rem 21rem;
+  grid-template-columns: minmax(0, 1fr) repeat(2, clamp(18rem, 22vw, 21rem));
   align-items: center;
   gap: 1rem;
 }
@@ -10,13 +10,13 @@
 .headline h2 {
   margin: 0 0 0.3rem;
   font-family: var(--font-heading);
-  font-size: clamp(1.5rem, 2.15vw, 2.2rem);
+  font-size: clamp(1.5rem, 2.1vw, 2.2rem);
   font-weight: 400;
   line-height: 1.15;
 }
 
 .headline b { white-space: nowrap; }
-.headline p { min-height: 2lh; margin: 0; color: var(--muted-foreground); }
+.headline p { min-height: 2lh; margin: 0; color: var(--muted-foreground); font-size: 0.93rem; }
 
 .mistake { gap: 0.25rem; padding-block: 0.65rem; font-size: 0.8125rem; }
 .mistake h3 { margin: 0; font-size: inherit; }
@@ -32,7 +32,12 @@
 .mistake li:last-child { text-align: end; }
 .mistake li b { color: var(--foreground); }
 
-@media (width < 68rem) {
-  .summary { grid-template-columns: repeat(auto-fit, minmax(min(19rem, 100%), 1fr)); gap: 0.6rem 1rem; }
+@media (width < 80rem) {
+  .summary { grid-template-columns: 1fr 1fr; row-gap: 0.6rem; }
   .headline { grid-column: 1 / -1; }
+  .headline p { min-height: 0; }
+}
+
+@media (width < 42rem) {
+  .summary { grid-template-columns: minmax(0, 1fr); }
 }

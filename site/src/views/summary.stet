@@ -77,7 +77,7 @@ view Finding() {
 }
 
 view Mistake(title: Str, note: Str, total: Rock, by_plan: Fate, by_digging: Fate) {
-  live causes = [(by_plan, "built into the plan"), (by_digging, "dug off the line")]
+  live causes = [(by_plan, "by the plan"), (by_digging, "by digging")]
 
   <div class="panel mistake">
     <h3>{title}</h3>

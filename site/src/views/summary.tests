@@ -8,12 +8,8 @@ test "the summary matches a plain model of the accounts" {
   expect_summary(tab, dug_entries(), 80)
   expect tab.texts(css(".headline h2")) == ["The plan promised 2.00 g/t. The mill got 1.86 g/t."]
   expect tab.has_text(css(".headline p"), "took 0.14 g of gold")
-  expect tab.texts(css(".mistake li")) == [
-    "13,421 t built into the plan",
-    "6,260 t dug off the line",
-    "13,756 t built into the plan",
-    "20,065 t dug off the line",
-  ]
+  expect tab.texts(css(".mistake li"))
+    == ["13,421 t by the plan", "6,260 t by digging", "13,756 t by the plan", "20,065 t by digging"]
 }
 
 test "the headline names the crew that strayed most, and its link shows just their rock" {

@@ -3,6 +3,6 @@ button { flex: none; width: 5.6rem; }
 input { flex: 1; min-width: 0; }
 .day { flex: none; width: 6.4rem; font-size: 0.875rem; font-weight: 600; }
 
-@media (width < 50rem) {
-  .timeline { max-width: none; }
+@media (width < 68rem) {
+  .timeline { flex-basis: 100%; max-width: none; }
 }
