@@ -128,6 +128,10 @@ pub fn parcels_of(blocks: [Block], day: Int) -> List<Parcel> {
   claim result.sum(parcel => parcel.tonnes * parcel.grade)
     == blocks.sum(block => block.tonnes * block.grade)
 
+  // What's in the ground is just the blocks that hadn't been dug by that day.
+  claim result.sum(parcel => if parcel.is_dug() { 0 } else { parcel.tonnes })
+    == blocks.sum(block => if block.dig is some(dig) and dig.day <= day { 0 } else { block.tonnes })
+
   var parcels = List<Parcel>()
   for block in blocks { parcels.append(block.parcels(day)) }
   parcels

@@ -80,4 +80,5 @@ pub proof fn only_dug_rock_is_judged(parcels: [Parcel], cutoff: Grade) {
   claim holds(ledger.milled_waste(), parcels, p => p.grade < cutoff and p.sent_to() == some(:mill))
   claim holds(ledger.dug_ore(), parcels, p => p.grade >= cutoff and p.is_dug())
   claim holds(ledger.planned_feed(), parcels, p => p.planned == :mill and p.is_dug())
+  claim holds(ledger.off_line(), parcels, p => p.is_dug() and p.sent_to() != some(p.planned))
 }
