@@ -1,6 +1,6 @@
 import test_tabs { BrowserTab, css, open_tab }
 import ../reading {
-  Entry, covers, dug_entries, expect_summary, mistakes, number, percent_text, tonnes_text, weight,
+  Entry, covers, dug_entries, expect_summary, mistakes, percent_text, tonnes_text, weight,
   with_fate,
 }
 
@@ -15,20 +15,21 @@ fn groups(shift: Str?) -> List<List<Entry>> {
     + ["badger", "mole", "wombat"].map(name => chosen.filter(it => it.excavator == name))
 }
 
-fn expect_figures(tab: BrowserTab, all: [List<Entry>]) {
-  lost = all.map(group => tonnes_text(group.filter(it => it.grade >= 80 and not it.is_milled)))
-  unwanted = all.map(group => tonnes_text(group.filter(it => it.grade < 80 and it.is_milled)))
+fn expect_figures(tab: BrowserTab, all: [List<Entry>], cutoff: Int) {
+  lost = all.map(group => tonnes_text(group.filter(it => it.grade >= cutoff and not it.is_milled)))
+  unwanted = all.map(group => tonnes_text(group.filter(it => it.grade < cutoff and it.is_milled)))
   rates = all.map(group => percent_text(group.filter(it => it.is_milled != it.is_planned), group))
   expect tab.texts(css(".bar .lost")) == lost
   expect tab.texts(css(".bar .unwanted")) == unwanted
   expect tab.texts(css(".bar .rate")) == rates
 }
 
-test "each bar has its own group's figures, and follows the choices in the other charts" {
+test "each bar has its own group's figures, and follows the cut-off and the other charts" {
   tab = open_tab("/")
-  expect_figures(tab, groups(none))
+  expect_figures(tab, groups(none), 80)
+  tab.type("Cut-off", "55")
   tab.click("Night shift")
-  expect_figures(tab, groups("night"))
+  expect_figures(tab, groups("night"), 55)
 }
 
 test "every segment of every bar is drawn to one scale" {

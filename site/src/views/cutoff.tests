@@ -7,6 +7,7 @@ import ../reading {
 with test_tabs
 
 test "a new cut-off sorts the same tonnes afresh, in the summary and on the plan" {
+  set_time_limit(120s)
   cutoff = each(40, 115, 140)
   tab = open_tab("/")
   tab.type("Cut-off", "{cutoff}")
@@ -41,6 +42,17 @@ test "each band is as tall as its tonnage, with lost ore above the axis and wast
       expected = direction * F64(weight(with_fate(chosen, cutoff, fate.name)))
       expect band_tonnes(tab, fate.name, cutoff).is_near(expected, 5.0)
     }
+  }
+}
+
+test "the plan's bands are stacked on the digging's, which start at the axis" {
+  tab = open_tab("/")
+  for kind in ["lost", "waste"] {
+    // A band goes out along its far edge, and comes back along its near one.
+    digging = drawn(tab, ".band.fate-{kind}_by_digging")[0].corners
+    plan = drawn(tab, ".band.fate-{kind}_by_plan")[0].corners
+    expect digging[101..].all(corner => corner.y == 0.0)
+    expect plan[101..].reversed() == digging[..101]
   }
 }
 

@@ -7,6 +7,8 @@ with test_tabs
 
 fn expect_end(tab: BrowserTab, name: Str, expected: [Entry]) {
   expect tab.texts(css(".end-{name} text"))[1..] == [tonnes_text(expected), grade_text(expected)]
+  height = number(tab.attribute(css(".end-{name} rect"), "height") else "")
+  expect height.is_near(230.0 * F64(weight(expected)) / F64(weight(dug_entries())), 0.01)
 }
 
 test "ore and waste add up to what was dug, and so do the mill and the dump" {

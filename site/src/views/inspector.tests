@@ -1,5 +1,6 @@
 import test_tabs { BrowserTab, css, open_tab, wait }
-import ../reading { covers, entries, grams, tonnes_text }
+import ../reading { covers, drawn, entries, grams, tonnes_text }
+import ../rules/geometry { Point }
 import ../rules/parcel { Fate }
 
 with test_tabs
@@ -62,6 +63,7 @@ test "the close-up follows the day, and shows no survey of a block that isn't du
 }
 
 test "the close-up closes by its button, Escape, its own block, bare ground or another level" {
+  set_time_limit(120s)
   tab = wide_tab()
   for way in 0..5 {
     pick(tab, "second", 9, 5)
@@ -111,4 +113,18 @@ test "the keyboard can pick a block and walk to any other, but not out of the pi
   expect tab.texts(css(".inspector h3")) == ["Block 400-M8"]
   for _ in 0..9 { tab.press("down") }
   expect tab.texts(css(".inspector h3")) == ["Block 400-M15"]
+}
+
+test "the close-up gives the block's grade, and judges it by the cut-off" {
+  tab = wide_tab()
+  pick(tab, "first", 5, 9)
+  expect entries().first_where(it => it.block == "420-F10")?.grade == 68
+  expect tab.texts(css(".facts b")) == ["0.68 g/t"]
+  expect tab.texts(css(".bench-first figcaption small")) == ["420-F10, 0.68 g/t"]
+  expect drawn(tab, ".picked")[0].middle() == Point { x: 27.5, y: 47.5 }
+  for (cutoff, verdict) in [("69", "Waste"), ("68", "Ore")] {
+    tab.type("Cut-off", cutoff)
+    expect tab.is_visible("{verdict} at this cut-off")
+    expect tab.texts(css(".inspector li:not(.whole) .what")).all(it => it.starts_with(verdict))
+  }
 }

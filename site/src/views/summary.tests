@@ -21,3 +21,16 @@ test "the headline names the crew that strayed most, and its link shows just the
   expect_summary(tab, crew, 80)
   expect not tab.has_text(css(".headline p"), "strayed most")
 }
+
+test "the crew that's named is the worst of those that are chosen" {
+  tab = open_tab("/?excavator=mole")
+  expect tab.texts(css(".headline button")) == ["Mole on night shift"]
+}
+
+test "each card's bar is divided as its tonnes are" {
+  tab = open_tab("/")
+  tab.resize(1440, 900)
+  widths = tab.bounding_boxes(css(".split-bar i")).map(box => box.width)
+  expect (widths[0] / widths[1]).is_near(13_421.0 / 6260.0, 0.01)
+  expect (widths[2] / widths[3]).is_near(13_756.0 / 20_065.0, 0.01)
+}
