@@ -1,4 +1,4 @@
-.bench { position: relative; margin: 0; }
+.bench { --line: calc(var(--line-width) * var(--thinning)); position: relative; margin: 0; }
 .bench svg { display: block; width: 100%; cursor: pointer; }
 
 figcaption {
@@ -17,12 +17,12 @@ figcaption small { display: block; width: fit-content; background: var(--card); 
 .hatch-ground { fill: var(--card); }
 .hatching { fill: var(--hatching); }
 .grid, .planned, .surveyed { fill: none; stroke-linejoin: round; }
-.grid { stroke: var(--card); stroke-opacity: 0.55; stroke-width: calc(var(--line-width, 0.32) / 2); }
-.planned { stroke: var(--foreground); stroke-width: var(--line-width, 0.32); stroke-dasharray: 1.2 0.8; }
-.surveyed { stroke: var(--foreground); stroke-width: var(--line-width, 0.32); }
+.grid { stroke: var(--card); stroke-opacity: 0.55; stroke-width: calc(var(--line) / 2); }
+.planned { stroke: var(--foreground); stroke-width: var(--line); stroke-dasharray: 1.2 0.8; }
+.surveyed { stroke: var(--foreground); stroke-width: var(--line); }
 .pointed, .picked { fill: none; stroke: var(--foreground); stroke-linejoin: round; }
-.pointed { stroke-width: var(--line-width, 0.32); }
-.picked { stroke-width: calc(2.5 * var(--line-width, 0.32)); }
+.pointed { stroke-width: var(--line); }
+.picked { stroke-width: calc(2.5 * var(--line)); }
 .bench svg:focus-visible { outline-offset: -2px; }
 .bench svg:focus:not(:focus-visible) { outline: none; }
 

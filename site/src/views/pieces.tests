@@ -1,4 +1,4 @@
-import test_tabs { css, open_tab }
+import test_tabs { css, open_tab, wait }
 import ../reading { Entry, dug_entries, weight }
 import ../rules/parcel { Fate }
 
@@ -62,4 +62,15 @@ test "with nothing dug, the table says so and there's nothing to download" {
   tab.type("Survey day", "0")
   expect tab.has_text(css(".pieces"), "None of this rock went to the wrong place.")
   expect tab.is_disabled("Download CSV")
+}
+
+test "a block's name finds it even when the plan is zoomed in somewhere else" {
+  tab = open_tab("/")
+  tab.resize(1440, 900)
+  for _ in 0..2 { tab.click("Zoom in") }
+  tab.click("420-F10")
+  wait(1s)
+  picked = tab.bounding_box(css(".picked"))
+  expect picked.overlaps(tab.bounding_box(css(".pit"))) and picked.width > 50.0
+  expect not picked.overlaps(tab.bounding_box(css(".inspector")))
 }

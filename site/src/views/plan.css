@@ -1,4 +1,5 @@
 .benches {
+  --line-width: 0.32;
   display: grid;
   width: 100cqw;
   grid-template-columns: 1fr 1fr;

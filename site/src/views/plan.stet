@@ -2,7 +2,8 @@
 import extra/zoomable { Zoom, Zoomable }
 import ../dashboard { Colouring }
 import ../drawing/paths { shade_floors }
-import ../rules/block { Place, columns }
+import ../rules/block { Place, columns, rows }
+import ../rules/geometry { Point }
 import ../rules/parcel { Fate, Level, mistakes }
 import ../units
 import ./bench { BenchPlan, Hatch }
@@ -39,7 +40,18 @@ view Pit(only_level: Level?) {
   var zoom = Zoom()
   live benches = dashboard.mine.benches.filter(it => (only_level else it.level) == it.level)
 
-  <div class="pit">
+  // The table and the arrow keys can pick a block that the zoom has left out of the frame.
+  task keep_block_in_frame {
+    restart on dashboard.inspected
+
+    spot = spot_of(dashboard.inspected else return, only_level is not none)
+    distance = max((spot.x - @zoom.x).abs(), (spot.y - @zoom.y).abs())
+    reach = 0.5 / @zoom.scale
+    if distance <= reach { return }
+    @zoom = Zoom(@zoom.scale, spot.x.clamp(reach, 1.0 - reach), spot.y.clamp(reach, 1.0 - reach))
+  }
+
+  <div class="pit" style.--thinning={1.0 / @zoom.scale.sqrt()}>
     <Zoomable label="Plan of the pit" zoom={edit @zoom}>
       <div class="benches" class.single={only_level is not none}>
         for bench in @benches key bench.level { <BenchPlan bench={bench}/> }
@@ -47,7 +59,7 @@ view Pit(only_level: Level?) {
     </Zoomable>
     if dashboard.inspected is some(place) and dashboard.mine.block_at(place) is some(block) {
       // The close-up keeps to the side of the frame that its block isn't on.
-      is_on_left = fraction_across(place, only_level is not none) < @zoom.x
+      is_on_left = spot_of(place, only_level is not none).x < @zoom.x
       <div class="over" class.right={is_on_left}>
         <Inspector block={block} lines={dashboard.mine.bench(place.level).lines}/>
       </div>
@@ -55,10 +67,16 @@ view Pit(only_level: Level?) {
   </div>
 }
 
-// How far across the whole picture a block is, with one level on show or with four in two rows.
-fn fraction_across(place: Place, is_alone: Bool) -> F64 {
-  within_level = (F64(place.column) + 0.5) / F64(columns)
-  if is_alone { within_level } else { (F64(Int(place.level) % 2) + within_level) / 2.0 }
+// Roughly where a block is in the whole picture, from 0 to 1 each way. The picture has one level,
+// or four in two rows.
+fn spot_of(place: Place, is_alone: Bool) -> Point {
+  within = Point {
+    x: (F64(place.column) + 0.5) / F64(columns),
+    y: (F64(place.row) + 0.5) / F64(rows),
+  }
+
+  quarter = Point { x: F64(Int(place.level) % 2), y: F64(Int(place.level) / 2) }
+  if is_alone { within } else { (quarter + within) / 2.0 }
 }
 
 const legend_fates: List<Fate> = mistakes + [Fate.ore_milled, Fate.waste_dumped]
