@@ -29,10 +29,10 @@ pub fn End.fates(self) -> List<Fate> {
 
 // Every dug fate has one source and one destination, and rock in the ground has neither.
 claim every fate: Fate {
-  End.ore.fates().count(it => it == fate) + End.waste.fates().count(it => it == fate)
-      == (if fate == :not_dug { 0 } else { 1 })
-    and End.mill.fates().count(it => it == fate) + End.dump.fates().count(it => it == fate)
-      == (if fate == :not_dug { 0 } else { 1 })
+  every is_source: Bool {
+    End.all.count(end => end.is_source == is_source and end.fates().has(fate))
+      == if fate == :not_dug { 0 } else { 1 }
+  }
 }
 
 pub fn End.rock(self, ledger: Ledger) -> Rock {

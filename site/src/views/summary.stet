@@ -2,6 +2,7 @@
 import ../dashboard
 import ../rules/filter { Filter }
 import ../rules/finding { least_accurate }
+import ../rules/ledger { Ledger }
 import ../rules/parcel { Fate }
 import ../rules/rock { Grade, Rock }
 import ../units
@@ -20,12 +21,21 @@ pub view Summary() {
     />
     <Mistake
       title="Waste sent to the mill"
-      note="{units.percent(@accounts.milled_waste().tonnes, @accounts.milled().tonnes)} of its feed"
+      note={share_of_feed(@accounts)}
       total={@accounts.milled_waste()}
       by_plan={:waste_by_plan}
       by_digging={:waste_by_digging}
     />
   </section>
+}
+
+fn share_of_feed(accounts: Ledger) -> Text {
+  feed = accounts.milled().tonnes
+  if feed == 0 {
+    ""
+  } else {
+    "{units.percent(accounts.milled_waste().tonnes, feed)} of its feed"
+  }
 }
 
 view Headline(received: Grade?, planned: Grade?) {
@@ -62,6 +72,7 @@ view Finding() {
   live worst = least_accurate(dashboard.chosen_parcels)
 
   if not @is_one_crew and @worst is some(crew) {
+    "The excavator "
     <button
       class="link"
       on.click={dashboard.choose(Filter {
