@@ -1,5 +1,5 @@
-import test_tabs { css, open_tab }
-import ../reading { dug_entries, expect_summary, percent_text }
+import test_tabs { BrowserTab, css, open_tab }
+import ../reading { dug_entries, expect_summary, grade_text, percent_text, tonnes_text, weight }
 
 with test_tabs
 
@@ -10,6 +10,63 @@ test "the summary matches a plain model of the accounts" {
   expect tab.has_text(css(".headline p"), "took 0.14 g of gold")
   expect tab.texts(css(".mistake li"))
     == ["13,421 t by the plan", "6,260 t by digging", "13,756 t by the plan", "20,065 t by digging"]
+}
+
+fn headline(tab: BrowserTab) -> List<Text> { tab.texts(css(".headline h2, .headline p")) }
+
+// The two cards' totals, each followed by the plan's part and the digging's.
+fn cards(tab: BrowserTab) -> List<Text> { tab.texts(css(".mistake .total, .mistake li b")) }
+
+test "if rock reached the mill when none was planned for it, the headline makes up no promise" {
+  dug = dug_entries(day: 2).filter(it => it.excavator == "mole" and it.shift == "day")
+  milled = dug.filter(it => it.is_milled)
+  expect not dug.any(it => it.is_planned)
+  expect weight(milled) == 17 and grade_text(milled) == "0.33 g/t"
+
+  tab = open_tab("/?excavator=mole&shift=day&day=2")
+  expect headline(tab) == ["The mill got 0.33 g/t.", "None of this rock was planned for it."]
+  expect cards(tab)
+    == ["0 t 0.00 kg of gold", "0 t", "0 t", "17 t 100.0% of its feed", "0 t", "17 t"]
+}
+
+test "if rock was planned for the mill and none arrived, the headline makes up no grade" {
+  dug = dug_entries(day: 5).filter(it => it.excavator == "mole" and it.level == 410)
+  planned = dug.filter(it => it.is_planned)
+  expect not dug.any(it => it.is_milled)
+  expect weight(planned) == 95 and grade_text(planned) == "0.72 g/t"
+
+  tab = open_tab("/?excavator=mole&level=410&day=5")
+  nothing_came: List<Text> = [
+    "None of this rock has reached the mill.",
+    "There's no grade to compare with the plan's.",
+  ]
+  expect headline(tab) == nothing_came
+  expect cards(tab) == ["0 t 0.00 kg of gold", "0 t", "0 t", "0 t", "0 t", "0 t"]
+  expect tab.texts(css(".stage-planned .tonnes, .stage-planned .grade")) == ["95 t", "0.72 g/t"]
+
+  // At the lowest cut-off most of that rock is ore, and the digging lost it.
+  tab.type("Cut-off", "40")
+  expect headline(tab) == nothing_came
+  lost_by_plan = tonnes_text(dug.filter(it => it.grade >= 40 and not it.is_planned))
+  expect weight(planned.filter(it => it.grade >= 40)) == 92
+  expect tab.texts(css(".mistake li b")) == [lost_by_plan, "92 t", "0 t", "0 t"]
+}
+
+test "the headline says so if the mill got richer rock than was planned, or the same grade" {
+  crew = dug_entries().filter(it => it.excavator == "badger" and it.shift == "night")
+  tab = open_tab("/?excavator=badger&shift=night&day=1")
+  expect_summary(tab, crew.filter(it => it.day <= 1), 80)
+  expect headline(tab) == [
+    "The plan promised 0.97 g/t. The mill got 1.08 g/t.",
+    "Digging off the line added 0.11 g of gold to its average tonne.",
+  ]
+
+  tab.type("Survey day", "3")
+  expect_summary(tab, crew.filter(it => it.day <= 3), 80)
+  expect headline(tab) == [
+    "The plan promised 1.45 g/t. The mill got 1.45 g/t.",
+    "The mill got the grade that was planned.",
+  ]
 }
 
 test "the headline names the crew that strayed most, and its link shows just their rock" {
