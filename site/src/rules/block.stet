@@ -37,6 +37,16 @@ pub data Outlines { planned: List<Polygon>, surveyed: List<Polygon> }
 // All of a block that's on the same side of both lines.
 pub data Patch { planned: Destination, surveyed: Destination, shards: List<Polygon> }
 
+// Whether no two patches are on the same sides of both lines.
+spec fn are_distinct(patches: [Patch]) -> Bool {
+  every later in 0..patches.size {
+    every earlier in 0..later {
+      patches[earlier].planned != patches[later].planned
+        or patches[earlier].surveyed != patches[later].surveyed
+    }
+  }
+}
+
 pub data Piece { patch: Patch, tonnes: Tonnes }
 
 // `dig` is none for a block that was still in the ground at the last survey.
@@ -48,28 +58,88 @@ pub type Block {
   pub readonly pieces: List<Piece>,
 }
   claim @pieces.sum(piece => piece.tonnes) == @tonnes
+  claim are_distinct(@pieces.map(piece => piece.patch))
 
 pub fn Block.new(place: Place, tonnes: Tonnes, grade: Grade, dig: Dig?, lines: Outlines) -> Block {
   claim result.place == place and result.dig == dig
   claim result.tonnes == tonnes and result.grade == grade
 
-  patches = patches_of(place, lines)
+  // Each patch that the lines make gets the weight of its own area.
+  claim is_weighed(result.pieces, patches_of(place, lines), tonnes)
+  claim every piece in result.pieces { is_labelled(piece.patch, lines) }
+
+  Block { place, tonnes, grade, dig, pieces: weigh(patches_of(place, lines), tonnes) }
+}
+
+// Whether the pieces are these patches, each within a tonne of what its own area weighs. Only a
+// patch that weighs less than a tonne may be missing.
+spec fn is_weighed(pieces: [Piece], patches: [Patch], tonnes: Int) -> Bool {
+  whole = patches.map(square_millimetres).sum()
+  are_fair = every piece in pieces {
+    piece.tonnes > 0
+      and is_fair_share(piece.tonnes, tonnes, square_millimetres(piece.patch), whole)
+      and any patch in patches { identical(piece.patch, patch) }
+  }
+
+  are_complete = every patch in patches {
+    is_fair_share(0, tonnes, square_millimetres(patch), whole)
+      or any piece in pieces { identical(piece.patch, patch) }
+  }
+
+  are_fair and are_complete
+}
+
+fn weigh(patches: [Patch], tonnes: Tonnes) -> List<Piece> {
+  proved require are_distinct(patches)
+  claim result.sum(piece => piece.tonnes) == tonnes
+  claim is_weighed(result, patches, tonnes)
+  claim are_distinct(result.map(piece => piece.patch))
+
   shares = share_out(tonnes, patches.map(square_millimetres))
   var pieces = List<Piece>()
   for i, share in shares {
+    invariant every piece in pieces {
+      any j in 0..i { identical(piece.patch, patches[j]) }
+    }
+
+    invariant are_distinct(pieces.map(piece => piece.patch))
+
     // A sliver that weighs less than a tonne may have been rounded to nothing.
     if share > 0 { pieces.push(Piece { patch: patches[i], tonnes: share }) }
   }
 
-  Block { place, tonnes, grade, dig, pieces }
+  pieces
+}
+
+// Whether a share of `tonnes` is less than a tonne away from what its part of the area weighs.
+spec fn is_fair_share(share: Int, tonnes: Int, area: Int, whole: Int) -> Bool {
+  -whole < share * whole - tonnes * area < whole
+}
+
+// Whether a patch is for the mill just where its shards' middles are inside the matching line.
+spec fn is_labelled(patch: Patch, lines: Outlines) -> Bool {
+  every shard in patch.shards {
+    (patch.planned == :mill) == lines.planned.any(line => line.contains(shard.middle()))
+      and (patch.surveyed == :mill) == lines.surveyed.any(line => line.contains(shard.middle()))
+  }
 }
 
 fn patches_of(place: Place, lines: Outlines) -> List<Patch> {
+  claim every patch in result { is_labelled(patch, lines) }
+  claim are_distinct(result)
+
   var cuts = (lines.planned + lines.surveyed).flat_map(outline => outline.edges())
   cuts.retain(edge => edge.is_near_square(place.corner(), side))
 
   var grouped = Map<(Destination, Destination), List<Polygon>>()
   for shard in place.square().shatter(cuts) {
+    invariant every (planned, surveyed), shards in grouped {
+      every other in shards {
+        planned == destination(lines.planned, other)
+          and surveyed == destination(lines.surveyed, other)
+      }
+    }
+
     sides = (destination(lines.planned, shard), destination(lines.surveyed, shard))
     grouped.get_or_insert(sides, []).push(shard)
   }
