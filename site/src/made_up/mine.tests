@@ -1,6 +1,7 @@
 import ../rules/block { parcels_of, side }
 import ../rules/geometry { Point, Polygon }
 import ../rules/ledger { tally }
+import ../rules/strips { Ruling, expect_split_by }
 
 test "the last level is part dug, and the others are finished" {
   undug = Mine(page_seed).benches.map(bench => bench.blocks.count(block => block.dig is none))
@@ -15,6 +16,13 @@ test "no block is dug before the one that's on top of it" {
     above = Place { ..block.place, level: Level.all[Int(block.place.level) - 1] }
     expect (days.get(above) else panic("the pit overhangs")) < (block.dig?.day else 99)
   }
+}
+
+test "no two blocks share a place or a name, so no ground is counted twice" {
+  mine = Mine(page_seed)
+  names = Set.of(mine.blocks().map(block => block.place.name()))
+  expect names.size == mine.blocks().size
+  expect names.size == mine.benches.sum(bench => bench.blocks.size)
 }
 
 test "the mill receives poorer rock than was planned" {
@@ -54,5 +62,15 @@ test "the pieces inside the lines add up to the area that the lines enclose" {
     // A tonne is about 0.04 square metres, and each piece is rounded to one.
     expect planned.is_near(enclosed(bench.lines.planned), 0.5)
     expect surveyed.is_near(enclosed(bench.lines.surveyed), 0.5)
+  }
+}
+
+test "every block's pieces weigh what lies on their own sides of its level's lines" {
+  for bench in Mine(page_seed).benches {
+    rulings = List.filled_by(rows, row => Ruling(bench.lines, row))
+    for block in bench.blocks {
+      expect block.place.level == bench.level
+      expect_split_by(block, rulings[block.place.row])
+    }
   }
 }

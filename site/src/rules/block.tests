@@ -1,4 +1,5 @@
 import ./geometry { polygon }
+import ./strips { Ruling, expect_split_by }
 
 const corner_place = Place { level: :second, column: 0, row: 0 }
 const third_day = Dig { day: 3, shift: :night, excavator: :mole }
@@ -40,6 +41,37 @@ test "rock inside two outlines that overlap goes to the mill once" {
   both: List<Polygon> = [rectangle(0.0, 0.0, 3.0, 5.0), rectangle(2.0, 0.0, 4.0, 5.0)]
   block = Block(corner_place, 1000, 20, third_day, Outlines { planned: both, surveyed: both })
   expect tonnes_in(block, :mill, :mill) == [800] and tonnes_in(block, :dump, :dump) == [200]
+}
+
+// Whole metres near the block make many lines that meet its corners, its sides and each other.
+type Metres = Int where -2 <= it <= 7
+type Corners = [(Metres, Metres); 4]
+
+// The outline is moved to the block at column 3 and row 2.
+fn outline_near_block(corners: Corners) -> Polygon {
+  polygon(corners.map(((x, y)) => (F64(15 + x), F64(10 + y))))
+}
+
+test "any lines split a block as measuring it in strips does" (a: Corners, b: Corners, c: Corners) {
+  lines = Outlines {
+    planned: [outline_near_block(a)],
+    surveyed: [outline_near_block(b), outline_near_block(c)],
+  }
+
+  place = Place { level: :first, column: 3, row: 2 }
+  expect_split_by(Block(place, 700, 100, third_day, lines), Ruling(lines, 2))
+}
+
+test "a sliver under half a tonne is dropped, and moves no weight to the wrong piece" {
+  // From the west there's 0.2 t that was only planned for the mill, and then 600 t that went there.
+  lines = Outlines {
+    planned: [rectangle(-9.0, -9.0, 3.001, 9.0)],
+    surveyed: [rectangle(0.001, -9.0, 3.001, 9.0)],
+  }
+
+  block = Block(corner_place, 1000, 20, third_day, lines)
+  expect block.pieces.size == 2
+  expect tonnes_in(block, :mill, :mill) == [600] and tonnes_in(block, :dump, :dump) == [400]
 }
 
 test "a block is in the ground until the day that it's dug" {
