@@ -164,10 +164,17 @@ pub fn Block.dig_by(self, day: Int) -> Dig? {
   if dig.day <= day { dig } else { none }
 }
 
+pub spec fn Block.is_dug_by(self, day: Int) -> Bool { @dig is some(dig) and dig.day <= day }
+
 // Where one of the block's pieces was at the end of this day.
 pub fn Block.parcel(self, piece: Piece, day: Int) -> Parcel {
-  claim result.is_dug() == (@dig is some(dig) and dig.day <= day)
-  claim if result.is_dug() { result.sent_to() == some(piece.patch.surveyed) }
+  claim result.is_dug() == @is_dug_by(day)
+  claim if result.is_dug() {
+    result.sent_to() == some(piece.patch.surveyed) and result.dig() == @dig
+  }
+
+  claim result.tonnes == piece.tonnes and result.planned == piece.patch.planned
+  claim result.level == @place.level and result.grade == @grade
 
   Parcel {
     level: @place.level,
@@ -183,10 +190,12 @@ pub fn Block.parcel(self, piece: Piece, day: Int) -> Parcel {
 }
 
 pub fn Block.parcels(self, day: Int) -> List<Parcel> {
+  claim result == @pieces.map(piece => @parcel(piece, day))
+
   // Splitting a block neither makes nor loses any rock or any gold.
   claim result.sum(parcel => parcel.tonnes) == @tonnes
   claim result.sum(parcel => parcel.tonnes * parcel.grade) == @tonnes * @grade
-  claim every parcel in result { parcel.is_dug() == (@dig is some(dig) and dig.day <= day) }
+  claim every parcel in result { parcel.is_dug() == @is_dug_by(day) }
 
   parcels = @pieces.map(piece => @parcel(piece, day))
   proof sum_scaled(parcels, @grade, parcel => parcel.tonnes, parcel => parcel.tonnes * parcel.grade)
@@ -194,13 +203,16 @@ pub fn Block.parcels(self, day: Int) -> List<Parcel> {
 }
 
 pub fn parcels_of(blocks: [Block], day: Int) -> List<Parcel> {
+  // There's one parcel for each piece of each block, and no other.
+  claim result == blocks.flat_map(block => block.pieces.map(piece => block.parcel(piece, day)))
+
   claim result.sum(parcel => parcel.tonnes) == blocks.sum(block => block.tonnes)
   claim result.sum(parcel => parcel.tonnes * parcel.grade)
     == blocks.sum(block => block.tonnes * block.grade)
 
   // What's in the ground is just the blocks that hadn't been dug by that day.
   claim result.sum(parcel => if parcel.is_dug() { 0 } else { parcel.tonnes })
-    == blocks.sum(block => if block.dig is some(dig) and dig.day <= day { 0 } else { block.tonnes })
+    == blocks.sum(block => if block.is_dug_by(day) { 0 } else { block.tonnes })
 
   var parcels = List<Parcel>()
   for block in blocks { parcels.append(block.parcels(day)) }

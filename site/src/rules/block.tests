@@ -80,6 +80,17 @@ test "a block is in the ground until the day that it's dug" {
   expect crossed_block(none).parcels(9999).all(parcel => not parcel.is_dug())
 }
 
+test "a parcel has its piece's tonnes and destinations, and its block's level, grade and crew" {
+  parcel = crossed_block(third_day).parcels(3).first_where(it => it.tonnes == 280)
+  expect parcel == Parcel {
+    level: :second,
+    tonnes: 280,
+    grade: 150,
+    planned: :mill,
+    whereabouts: :hauled(third_day, :dump),
+  }
+}
+
 test "a point is in the block whose square it's in, or in none if it's off the grid" {
   expect Place.at(:second, Point { x: 54.9, y: 30.0 })?.name() == "410-K7"
   expect Place.at(:first, Point { x: 129.9, y: 79.9 })?.name() == "420-Z16"
