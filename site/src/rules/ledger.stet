@@ -1,6 +1,6 @@
 // The accounts: how much rock met each fate, at one cut-off.
 import ./parcel { Destination, Fate, Parcel }
-import ./rock { Grade, Rock }
+import ./rock { Grade, Measure, Rock }
 
 pub data Ledger {
   ore_milled: Rock = Rock {},
@@ -30,8 +30,9 @@ pub fn Ledger.of(self, fate: Fate) -> edit Rock {
 
 // Whether `rock` has just the tonnes and the gold of the parcels that pass a test.
 pub spec fn holds(rock: Rock, parcels: [Parcel], counts: fn(Parcel) -> Bool) -> Bool {
-  rock.tonnes == parcels.sum(p => if counts(p) { p.tonnes } else { 0 })
-    and rock.gold == parcels.sum(p => if counts(p) { p.tonnes * p.grade } else { 0 })
+  every measure: Measure {
+    rock.amount(measure) == parcels.sum(p => if counts(p) { p.amount(measure) } else { 0 })
+  }
 }
 
 pub fn tally(parcels: [Parcel], cutoff: Grade) -> Ledger {

@@ -1,5 +1,5 @@
 // A parcel is a block, or a piece of one, as the accounts see it. This file says what became of it.
-import ./rock { Grade, Rock, Tonnes }
+import ./rock { Grade, Measure, Rock, Tonnes }
 
 pub table Level | label: Str  | elevation: Int {
   first         | "420 level" | 420
@@ -36,7 +36,20 @@ pub data Parcel {
   whereabouts: Whereabouts,
 }
 
-pub fn Parcel.rock(self) -> Rock { Rock.at_grade(@tonnes, @grade) }
+pub fn Parcel.rock(self) -> Rock {
+  claim every measure: Measure { result.amount(measure) == @amount(measure) }
+
+  Rock.at_grade(@tonnes, @grade)
+}
+
+pub spec fn Parcel.amount(self, measure: Measure) -> Int {
+  opaque
+
+  match measure {
+    :tonnes => @tonnes
+    :gold => @tonnes * @grade
+  }
+}
 
 pub fn Parcel.is_dug(self) -> Bool { @whereabouts != :in_ground }
 

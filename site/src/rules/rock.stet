@@ -11,6 +11,16 @@ pub type Grade = Int where it >= 0
 // An amount of rock holds no grade of its own, so there are no grades to average by mistake.
 pub data Rock { tonnes: Tonnes = 0, gold: Gold = 0 }
 
+// The two things that the accounts add up. A claim about every measure is about both.
+pub type Measure = tonnes | gold
+
+pub spec fn Rock.amount(self, measure: Measure) -> Int {
+  match measure {
+    :tonnes => @tonnes
+    :gold => @gold
+  }
+}
+
 pub fn Rock.at_grade(tonnes: Tonnes, grade: Grade) -> Rock { Rock { tonnes, gold: tonnes * grade } }
 
 pub fn Rock.plus(self, other: Rock) -> Rock {
