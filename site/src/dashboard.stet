@@ -4,7 +4,6 @@ import ./drawing/curves { Cutoff }
 import ./made_up/mine { Day, Mine, last_day, page_seed }
 import ./rules/block { Place, parcels_of }
 import ./rules/filter { Filter }
-import ./rules/ledger { tally }
 
 pub table Colouring | label: Str {
   fate              | "Where it went"
@@ -22,7 +21,7 @@ pub var inspected: Place? = none
 pub live blocks = @mine.blocks()
 pub live parcels = parcels_of(@blocks, @day)
 pub live chosen_parcels = @filter.apply(@parcels)
-pub live accounts = tally(@chosen_parcels, @cutoff)
+pub live accounts = @filter.accounts(@parcels, @cutoff)
 
 pub fn choose(next: Filter) {
   @filter = next

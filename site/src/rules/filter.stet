@@ -174,7 +174,13 @@ proof fn groups_add_up(
     == filter.without(chart).total(parcels, cutoff, fate, measure)
 }
 
-spec fn Filter.total(self, parcels: [Parcel], cutoff: Grade, fate: Fate, measure: Measure) -> Int {
+pub spec fn Filter.total(
+  self,
+  parcels: [Parcel],
+  cutoff: Grade,
+  fate: Fate,
+  measure: Measure,
+) -> Int {
   parcels.sum(p => if @matches(p.level, p.dig()) and p.fate(cutoff) == fate {
     p.amount(measure)
   } else {
