@@ -202,10 +202,13 @@ pub fn Block.parcels(self, day: Int) -> List<Parcel> {
   parcels
 }
 
-pub fn parcels_of(blocks: [Block], day: Int) -> List<Parcel> {
-  // There's one parcel for each piece of each block, and no other.
-  claim result == blocks.flat_map(block => block.pieces.map(piece => block.parcel(piece, day)))
+// One parcel for each piece of each block, and no other.
+pub spec fn all_parcels(blocks: [Block], day: Int) -> [Parcel] {
+  blocks.flat_map(block => block.pieces.map(piece => block.parcel(piece, day)))
+}
 
+pub fn parcels_of(blocks: [Block], day: Int) -> List<Parcel> {
+  claim result == all_parcels(blocks, day)
   claim result.sum(parcel => parcel.tonnes) == blocks.sum(block => block.tonnes)
   claim result.sum(parcel => parcel.tonnes * parcel.grade)
     == blocks.sum(block => block.tonnes * block.grade)

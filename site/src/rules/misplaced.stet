@@ -1,10 +1,10 @@
 // The list of pieces that went to the wrong place, for the table and for a spreadsheet.
 import csv
 import fields
-import ./block { Block }
+import ./block { Block, all_parcels, parcels_of }
 import ./filter { Filter }
-import ./parcel { Excavator, Fate, Level, Shift, mistakes }
-import ./rock { Grade, Tonnes }
+import ./parcel { Dig, Excavator, Fate, Level, Parcel, Shift, mistakes }
+import ./rock { Grade, Measure, Tonnes }
 
 pub type Grams = Decimal(2)
 
@@ -24,33 +24,136 @@ pub Misplaced is fields.Fields
 // A block has at most one piece of each fate.
 pub fn Misplaced.id(self) -> Text { "{@block} {@fate.name}" }
 
+pub spec fn Misplaced.amount(self, measure: Measure) -> Int {
+  match measure {
+    :tonnes => @tonnes
+    :gold => @gold.units
+  }
+}
+
+// The tonnes or the gold in all the rows of one fate.
+pub spec fn listed(rows: [Misplaced], fate: Fate, measure: Measure) -> Int {
+  rows.sum(row => if row.fate == fate { row.amount(measure) } else { 0 })
+}
+
+// Whether the rows have just the tonnes and the gold of each mistake among the chosen parcels.
+pub spec fn lists_mistakes(
+  rows: [Misplaced],
+  parcels: [Parcel],
+  filter: Filter,
+  cutoff: Grade,
+) -> Bool {
+  every fate in mistakes {
+    every measure: Measure {
+      listed(rows, fate, measure) == filter.total(parcels, cutoff, fate, measure)
+    }
+  }
+}
+
+// Whether a row is a piece of this block, and has the block's name, grade and dig.
+pub spec fn Misplaced.is_from(self, block: Block) -> Bool {
+  @block == block.place.name()
+    and @grade.units == block.grade
+    and block.dig == some(Dig { day: @day, shift: @shift, excavator: @excavator })
+    and @gold.units == @tonnes * block.grade
+    and block.pieces.any(piece => piece.tonnes == @tonnes)
+}
+
 pub fn misplaced_pieces(
   blocks: [Block],
   filter: Filter,
   day: Int,
   cutoff: Grade,
 ) -> List<Misplaced> {
-  var found = List<Misplaced>()
-  for block in blocks {
-    dig = block.dig_by(day) else continue
-    if not filter.admits_block(block, day) { continue }
-    for parcel in block.parcels(day) {
-      fate = parcel.fate(cutoff)
-      if not mistakes.has(fate) { continue }
-      found.push(Misplaced {
-        block: block.place.name(),
-        fate,
-        tonnes: parcel.tonnes,
-        grade: Grams.units(parcel.grade),
-        gold: Grams.units(parcel.rock().gold),
-        day: dig.day,
-        shift: dig.shift,
-        excavator: dig.excavator,
-      })
+  // Every row is a mistake in a chosen block that had been dug by that day.
+  claim every row in result {
+    mistakes.has(row.fate) and row.day <= day and any block in blocks {
+      row.is_from(block) and filter.matches(block.place.level, block.dig)
     }
   }
 
+  claim lists_mistakes(result, all_parcels(blocks, day), filter, cutoff)
+
+  var found = List<Misplaced>()
+  for at, block in blocks {
+    invariant lists_mistakes(found, all_parcels(blocks[..at], day), filter, cutoff)
+
+    found.append(misplaced_in(block, filter, day, cutoff))
+  }
+
   found
+}
+
+fn misplaced_in(block: Block, filter: Filter, day: Int, cutoff: Grade) -> List<Misplaced> {
+  claim every row in result {
+    mistakes.has(row.fate)
+      and row.day <= day
+      and row.is_from(block)
+      and filter.matches(block.place.level, block.dig)
+  }
+
+  claim lists_mistakes(result, block.pieces.map(piece => block.parcel(piece, day)), filter, cutoff)
+
+  // The table tells a block's rows apart by their fates.
+  claim every later in 0..result.size {
+    every earlier in 0..later { result[earlier].fate != result[later].fate }
+  }
+
+  dig = block.dig_by(day) else return []
+  if not filter.admits_block(block, day) { return [] }
+  var found = List<Misplaced>()
+  parcels = block.parcels(day)
+  for at, parcel in parcels {
+    invariant every row in found {
+      any i in 0..at { row.fate == parcels[i].fate(cutoff) }
+    }
+
+    invariant every later in 0..found.size {
+      every earlier in 0..later { found[earlier].fate != found[later].fate }
+    }
+
+    fate = parcel.fate(cutoff)
+    if not mistakes.has(fate) { continue }
+    found.push(Misplaced {
+      block: block.place.name(),
+      fate,
+      tonnes: parcel.tonnes,
+      grade: Grams.units(parcel.grade),
+      gold: Grams.units(parcel.rock().gold),
+      day: dig.day,
+      shift: dig.shift,
+      excavator: dig.excavator,
+    })
+  }
+
+  found
+}
+
+// The table adds up to the summary: under each mistake, and to all the ore lost and waste milled.
+pub proof fn table_adds_up(
+  blocks: [Block],
+  filter: Filter,
+  day: Int,
+  cutoff: Grade,
+  measure: Measure,
+) {
+  spec rows = misplaced_pieces(blocks, filter, day, cutoff)
+  spec ledger = filter.accounts(parcels_of(blocks, day), cutoff)
+  claim every fate in mistakes {
+    listed(rows, fate, measure) == ledger.of(fate).amount(measure)
+  }
+
+  claim if ledger.lost_ore() returns lost and ledger.milled_waste() returns unwanted {
+    rows.sum(row => row.amount(measure)) == lost.amount(measure) + unwanted.amount(measure)
+  }
+
+  rows_split_by_fate(rows, measure)
+}
+
+proof fn rows_split_by_fate(rows: [Misplaced], measure: Measure) {
+  claim if every row in rows { mistakes.has(row.fate) } {
+    rows.sum(row => row.amount(measure)) == mistakes.sum(fate => listed(rows, fate, measure))
+  }
 }
 
 pub const headings: List<Text> = [

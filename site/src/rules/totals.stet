@@ -1,6 +1,6 @@
 // Ties the page's totals back to the blocks. The claim here goes by the blocks' own digs and their
 // pieces' own sides of the lines, and so covers the parcels, the filter and the ledger together.
-import ./block { Block, Piece, parcels_of }
+import ./block { Block, Piece, all_parcels, parcels_of }
 import ./filter { Filter }
 import ./ledger { Ledger }
 import ./parcel { Destination, Fate, Parcel }

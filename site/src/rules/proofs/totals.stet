@@ -1,9 +1,5 @@
 part of totals
 
-spec fn all_parcels(blocks: [Block], day: Int) -> [Parcel] {
-  blocks.flat_map(block => block.pieces.map(piece => block.parcel(piece, day)))
-}
-
 spec fn Figure.counts(self, p: Parcel) -> Bool {
   surveyed = p.sent_to() else return false
   @filter.matches(p.level, p.dig()) and @total.counts(p.grade >= @cutoff, p.planned, surveyed)
