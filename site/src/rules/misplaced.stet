@@ -160,22 +160,40 @@ pub const headings: List<Text> = [
   "Block", "What happened", "Tonnes", "Grade (g/t)", "Gold (g)", "Day", "Shift", "Excavator",
 ]
 
+pub fn Misplaced.cells(self) -> List<Text> {
+  claim result.size == headings.size
+
+  // Each number reads back exactly, so a spreadsheet's sums are the table's.
+  claim result[2].to_int() == some(@tonnes) and result[5].to_int() == some(@day)
+  claim Grams.read(result[3]) == some(@grade) and Grams.read(result[4]) == some(@gold)
+
+  [
+    @block,
+    @fate.label,
+    "{@tonnes}",
+    "{@grade}",
+    "{@gold}",
+    "{@day}",
+    @shift.label,
+    @excavator.label,
+  ]
+}
+
 pub fn spreadsheet(pieces: [Misplaced]) -> Text {
+  // The file has the headings and then one line for each piece, which reads back as its cells.
+  spec table = [headings] + pieces.map(piece => piece.cells())
+  claim csv.is_written_table(result, table, ',', true)
+
   var out = csv.Writer.for_people(',')
   out.write_row(headings)
-  for piece in pieces {
-    cells: List<Text> = [
-      piece.block,
-      piece.fate.label,
-      "{piece.tonnes}",
-      "{piece.grade}",
-      "{piece.gold}",
-      "{piece.day}",
-      piece.shift.label,
-      piece.excavator.label,
-    ]
+  proof csv.written_table_grows(out.pending_text(), "", table, 0, out)
+  for at, piece in pieces {
+    invariant out.escapes_formulas() and out.separator_byte() == ',' and out.is_between_rows()
+    invariant csv.is_written_table(out.pending_text(), table[..at + 1], ',', true)
 
-    out.write_row(cells)
+    spec before = out.pending_text()
+    out.write_row(piece.cells())
+    proof csv.written_table_grows(out.pending_text(), before, table, at + 1, out)
   }
 
   out.take_text()

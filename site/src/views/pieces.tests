@@ -1,6 +1,7 @@
+import csv
 import test_tabs { css, open_tab, wait }
 import ../reading { Entry, dug_entries, weight }
-import ../rules/parcel { Fate }
+import ../rules/parcel { Fate, mistakes }
 
 with test_tabs
 
@@ -40,6 +41,23 @@ test "the table and its download list the chosen rock's misplaced pieces, heavie
   expect lines[0].ends_with("Block,What happened,Tonnes,Grade (g/t),Gold (g),Day,Shift,Excavator")
   expect lines[1..].map(line => Text(line)) == expected.map(row => row.join(","))
 }
+
+test "the whole download adds up to the summary's four figures, and has no rock in the ground" {
+  day = each(6, 15)
+  tab = open_tab("/?day={day}&cutoff=115")
+  tab.click("Download CSV")
+  rows = csv.rows(tab.downloads()[0].text(), ',')[1..]
+  tonnages = mistakes.map(fate => {
+    tonnes = rows.filter(row => row[1] == fate.label).sum(row => whole_number(row[2]))
+    "{tonnes.with_commas()} t"
+  })
+
+  expect tab.texts(css(".mistake li b")) == tonnages
+  expect rows.map(row => row[0]) == wrongly_sent(dug_entries(day: day), 115).map(it => it.block)
+  expect rows.map(row => whole_number(row[5])).max() == day
+}
+
+fn whole_number(cell: Str) -> Int { cell.to_int() else panic("'{cell}' isn't a whole number") }
 
 test "a block's name finds it on the plan" {
   tab = open_tab("/")
