@@ -36,6 +36,14 @@ claim every fate: Fate {
 }
 
 pub fn End.rock(self, ledger: Ledger) -> Rock {
+  // The ends show the ledger's own totals, though they add them up from the ribbons.
+  claim match self {
+    :ore => result == ledger.dug_ore()
+    :waste => result.plus(ledger.dug_ore()) == ledger.dug()
+    :mill => result == ledger.milled()
+    :dump => result == ledger.dumped()
+  }
+
   var total = Rock {}
   for fate in @fates() { total = total.plus(ledger.of(fate)) }
   total
