@@ -7,8 +7,8 @@ import ../reading {
 with test_tabs
 
 // The entries behind each of the ten bars, while only one shift is chosen, or none.
-fn groups(shift: Str?) -> List<List<Entry>> {
-  dug = dug_entries()
+fn groups(shift: Str?, day: Int = 15) -> List<List<Entry>> {
+  dug = dug_entries(day: day)
   chosen = dug.filter(it => (shift else it.shift) == it.shift)
   [420, 410, 400, 390].map(level => chosen.filter(it => it.level == level))
     + ["day", "evening", "night"].map(name => dug.filter(it => it.shift == name))
@@ -30,6 +30,14 @@ test "each bar has its own group's figures, and follows the cut-off and the othe
   tab.type("Cut-off", "55")
   tab.click("Night shift")
   expect_figures(tab, groups("night"), 55)
+}
+
+test "on an earlier day, no bar counts rock that was dug later" {
+  tab = open_tab("/?day=14")
+  expect_figures(tab, groups(none, day: 14), 80)
+  tab.type("Survey day", "0")
+  expect tab.texts(css(".bar .lost, .bar .unwanted")) == List.filled(20, Text("0 t"))
+  expect tab.texts(css(".bar .rate")) == List.filled(10, Text("–"))
 }
 
 test "every segment of every bar is drawn to one scale" {

@@ -45,6 +45,15 @@ test "each band is as tall as its tonnage, with lost ore above the axis and wast
   }
 }
 
+test "on an earlier day, no band counts rock that was dug later" {
+  tab = open_tab("/?day=6&level=410")
+  chosen = dug_entries(day: 6).filter(it => it.level == 410)
+  for fate in mistakes {
+    expected = F64(weight(with_fate(chosen, 80, fate.name)))
+    expect band_tonnes(tab, fate.name, 80).abs().is_near(expected, 5.0)
+  }
+}
+
 test "the plan's bands are stacked on the digging's, which start at the axis" {
   tab = open_tab("/")
   for kind in ["lost", "waste"] {

@@ -23,6 +23,16 @@ test "ore and waste add up to what was dug, and so do the mill and the dump" {
   expect tab.is_visible("{tonnes_text(dug)} dug, with {gold} kg of gold in it.")
 }
 
+test "the flow follows the filters and the day, and is drawn even if nothing was milled" {
+  tab = open_tab("/?excavator=mole&level=410&day=5")
+  dug = dug_entries(day: 5).filter(it => it.excavator == "mole" and it.level == 410)
+  expect tab.texts(css(".end-mill text")) == ["Mill", "0 t", "–"]
+  expect tab.texts(css(".end-dump text")) == ["Dump", tonnes_text(dug), grade_text(dug)]
+  expect not tab.is_visible("None of this rock has been dug yet.")
+  tab.type("Survey day", "4")
+  expect tab.is_visible("None of this rock has been dug yet.") and tab.count(css(".end")) == 0
+}
+
 test "each ribbon is as thick as its tonnage, and joins the right two ends" {
   tab = open_tab("/")
   dug = dug_entries()

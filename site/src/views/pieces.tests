@@ -57,6 +57,12 @@ test "the whole download adds up to the summary's four figures, and has no rock 
   expect rows.map(row => whole_number(row[5])).max() == day
 }
 
+test "the table follows the level that's chosen" {
+  tab = open_tab("/?level=390")
+  expected = wrongly_sent(dug_entries().filter(it => it.level == 390), 80)
+  expect tab.texts(css(".pieces tbody .link")) == expected[..10].map(it => it.block)
+}
+
 fn whole_number(cell: Str) -> Int { cell.to_int() else panic("'{cell}' isn't a whole number") }
 
 test "a block's name finds it on the plan" {

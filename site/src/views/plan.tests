@@ -1,6 +1,6 @@
 import test_tabs { css, open_tab }
 import ../made_up/mine { Mine, page_seed }
-import ../reading { area_of, covers, drawn, dug_entries, entries, never_dug }
+import ../reading { area_of, covers, drawn, dug_entries, entries, never_dug, with_fate }
 import ../rules/parcel { Level }
 
 with test_tabs
@@ -52,4 +52,15 @@ test "coloured by grade, each shade covers the chosen blocks that its legend say
   tab.click("Where it went")
   expect tab.count(css(".shade-0")) == 0
     and tab.texts(css(".legend li"))[0] == "Ore lost by the plan"
+}
+
+test "on an earlier day, rock that was dug later has no colour of either kind" {
+  tab = open_tab("/?day=6")
+  dug = dug_entries(day: 6).filter(it => it.level == 410)
+  for fate in mistakes {
+    expect covers(tab, ".bench-second .rock.fate-{fate.name}", with_fate(dug, 80, fate.name))
+  }
+
+  tab.click("How rich it is")
+  expect covers(tab, ".bench-second .shade-0", dug.filter(it => it.grade < 40))
 }

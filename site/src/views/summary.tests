@@ -1,5 +1,7 @@
 import test_tabs { BrowserTab, css, open_tab }
-import ../reading { dug_entries, expect_summary, grade_text, percent_text, tonnes_text, weight }
+import ../reading {
+  Entry, dug_entries, expect_summary, grade_text, percent_text, tonnes_text, weight,
+}
 
 with test_tabs
 
@@ -82,6 +84,23 @@ test "the headline names the crew that strayed most, and its link shows just the
 test "the crew that's named is the worst of those that are chosen" {
   tab = open_tab("/?excavator=mole")
   expect tab.texts(css(".headline button")) == ["Mole on night shift"]
+}
+
+fn off_line(dug: [Entry]) -> List<Entry> { dug.filter(it => it.is_planned != it.is_milled) }
+
+test "a crew is judged by the chosen level and day alone, and its link keeps both" {
+  tab = open_tab("/?level=410&day=7")
+  dug = dug_entries(day: 7).filter(it => it.level == 410)
+  crew = dug.filter(it => it.excavator == "wombat" and it.shift == "evening")
+  for other in dug {
+    rock = dug.filter(it => it.excavator == other.excavator and it.shift == other.shift)
+    expect weight(off_line(rock)) * weight(crew) <= weight(off_line(crew)) * weight(rock)
+  }
+
+  share = percent_text(off_line(crew), crew)
+  expect tab.has_text(css(".headline p"), "strayed most, with {share} of its rock")
+  tab.click("Wombat on evening shift")
+  expect_summary(tab, crew, 80)
 }
 
 test "each card's bar is divided as its tonnes are" {
