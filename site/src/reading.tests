@@ -41,16 +41,20 @@ pub fn dug_entries(day: Int = 15) -> List<Entry> { entries().filter(entry => ent
 
 // The name of an entry's fate, as the page's classes spell it.
 pub fn Entry.verdict(self, cutoff: Int) -> Str {
-  is_on_line = @is_planned == @is_milled
-  if @grade >= cutoff {
-    if @is_milled {
+  verdict(@grade >= cutoff, @is_planned, @is_milled)
+}
+
+pub fn verdict(is_ore: Bool, is_planned: Bool, is_milled: Bool) -> Str {
+  is_on_line = is_planned == is_milled
+  if is_ore {
+    if is_milled {
       return if is_on_line { "ore_milled" } else { "ore_rescued" }
     }
 
     return if is_on_line { "lost_by_plan" } else { "lost_by_digging" }
   }
 
-  if @is_milled {
+  if is_milled {
     return if is_on_line { "waste_by_plan" } else { "waste_by_digging" }
   }
 

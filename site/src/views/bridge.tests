@@ -25,6 +25,18 @@ test "each row gives the change in the feed's tonnes and in its weighted grade" 
   tab.type("Cut-off", "90")
   all = feeds(dug_entries().filter(it => it.excavator == "mole"), 90)
   (tonnes, grades) = (tab.texts(css(".bridge .tonnes")), tab.texts(css(".bridge .grade")))
+  expect tab.texts(css(".bridge .label")) == [
+    "All the ore, and nothing else",
+    "Ore outside the planned line",
+    "Waste inside the planned line",
+    "What the plan promised",
+    "Ore lost by digging",
+    "Waste milled by digging",
+    "Ore milled by luck",
+    "Waste dumped by luck",
+    "What the mill got",
+  ]
+
   for row in [0, 3, 8] {
     expect tonnes[row] == "{weight(all[row]).with_commas()} t"
       and grades[row] == grade_text(all[row])

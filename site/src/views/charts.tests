@@ -40,6 +40,19 @@ test "on an earlier day, no bar counts rock that was dug later" {
   expect tab.texts(css(".bar .rate")) == List.filled(10, Text("–"))
 }
 
+test "a bar's description and its segments' tips give its own figures" {
+  tab = open_tab("/")
+  mole = groups(none)[8]
+  lost = tonnes_text(mole.filter(it => it.grade >= 80 and not it.is_milled))
+  unwanted = tonnes_text(mole.filter(it => it.grade < 80 and it.is_milled))
+  rate = percent_text(mole.filter(it => it.is_milled != it.is_planned), mole)
+  expect tab.attribute("Mole", "aria-description")
+    == "{lost} of ore lost, {unwanted} of waste milled, {rate} off line"
+  expect tab.attribute(css(".bar[aria-label=Mole] .left .fate-lost_by_plan"), "data-tip")
+    == "Ore lost by the plan: {tonnes_text(with_fate(mole, 80, "lost_by_plan"))}"
+  expect tab.texts(css(".heads .left, .heads .right")) == ["Ore lost", "Waste milled"]
+}
+
 test "every segment of every bar is drawn to one scale" {
   tab = open_tab("/")
   tab.resize(1440, 900)

@@ -15,6 +15,7 @@ test "ore and waste add up to what was dug, and so do the mill and the dump" {
   tab = open_tab("/")
   tab.type("Cut-off", "60")
   dug = dug_entries()
+  expect tab.texts(css(".end .name")) == ["Ore", "Waste", "Mill", "Dump"]
   expect_end(tab, "ore", dug.filter(it => it.grade >= 60))
   expect_end(tab, "waste", dug.filter(it => it.grade < 60))
   expect_end(tab, "mill", dug.filter(it => it.is_milled))
@@ -42,6 +43,7 @@ test "each ribbon is as thick as its tonnage, and joins the right two ends" {
   for fate in layers {
     expected = with_fate(dug, 80, fate.name)
     ribbon = css(".ribbon.fate-{fate.name}")
+    expect tab.attribute(ribbon, "data-tip") == "{fate.label}: {tonnes_text(expected)}"
     drawn_thickness = number(tab.attribute(ribbon, "stroke-width") else "")
     expect drawn_thickness.is_near(share * F64(weight(expected)), 0.01)
 

@@ -53,6 +53,21 @@ fn grams_text(amount: F64) -> Text {
   "{(whole.to_int() else 0).with_commas()}.{cents else ""} g"
 }
 
+test "the close-up draws its own level's lines, and colours its pieces by the cut-off" {
+  tab = wide_tab()
+  pick(tab, "second", 9, 5)
+  expect drawn(tab, ".planned-line") == drawn(tab, ".bench-second .planned")
+  expect drawn(tab, ".dug-line") == drawn(tab, ".bench-second .surveyed")
+
+  tab.press("escape")
+  pick(tab, "first", 5, 9)
+  tab.type("Cut-off", "60")
+  for piece in entries().filter(it => it.block == "420-F10") {
+    expect piece.verdict(60) != piece.verdict(80)
+    expect covers(tab, ".close-up .fate-{piece.verdict(60)}", [piece])
+  }
+}
+
 test "the close-up follows the day, and shows no survey of a block that isn't dug" {
   tab = wide_tab()
   pick(tab, "second", 9, 5)

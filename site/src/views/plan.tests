@@ -1,6 +1,8 @@
 import test_tabs { css, open_tab }
 import ../made_up/mine { Mine, page_seed }
-import ../reading { area_of, covers, drawn, dug_entries, entries, never_dug, with_fate }
+import ../reading { area_of, covers, drawn, dug_entries, entries, never_dug, verdict, with_fate }
+import ../rules/block { Place }
+import ../rules/geometry { Point, Polygon }
 import ../rules/parcel { Level }
 
 with test_tabs
@@ -63,4 +65,30 @@ test "on an earlier day, rock that was dug later has no colour of either kind" {
 
   tab.click("How rich it is")
   expect covers(tab, ".bench-second .shade-0", dug.filter(it => it.grade < 40))
+}
+
+fn is_inside(outlines: [Polygon], point: Point) -> Bool {
+  outlines.any(outline => outline.contains(point))
+}
+
+// This goes by the picture itself: where each shape lies among the lines that are drawn over it.
+test "each colour lies on its own sides of the drawn lines, in a block of the right grade" {
+  tab = open_tab("/")
+  mine = Mine(page_seed)
+  for level in Level.all {
+    bench = ".bench-{level.name}"
+    (planned, surveyed) = (drawn(tab, "{bench} .planned"), drawn(tab, "{bench} .surveyed"))
+    for fate in Fate.all {
+      if fate == :not_dug { continue }
+      for shape in drawn(tab, "{bench} .rock.fate-{fate.name}") {
+        // Corners are drawn to the nearest centimetre, which could carry a sliver across a line.
+        if shape.area() < 0.5 { continue }
+        middle = shape.middle()
+        place = Place.at(level, middle) else panic("a shape is off the grid")
+        block = mine.block_at(place) else panic("a shape is outside the pit")
+        expect fate.name
+          == verdict(block.grade >= 80, is_inside(planned, middle), is_inside(surveyed, middle))
+      }
+    }
+  }
 }

@@ -10,6 +10,7 @@ test "the summary matches a plain model of the accounts" {
   expect_summary(tab, dug_entries(), 80)
   expect tab.texts(css(".headline h2")) == ["The plan promised 2.00 g/t. The mill got 1.86 g/t."]
   expect tab.has_text(css(".headline p"), "took 0.14 g of gold")
+  expect tab.texts(css(".mistake h3")) == ["Ore sent to the dump", "Waste sent to the mill"]
   expect tab.texts(css(".mistake li"))
     == ["13,421 t by the plan", "6,260 t by digging", "13,756 t by the plan", "20,065 t by digging"]
 }
