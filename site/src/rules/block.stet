@@ -196,6 +196,8 @@ pub fn Block.parcels(self, day: Int) -> List<Parcel> {
   claim result.sum(parcel => parcel.tonnes) == @tonnes
   claim result.sum(parcel => parcel.tonnes * parcel.grade) == @tonnes * @grade
   claim every parcel in result { parcel.is_dug() == @is_dug_by(day) }
+  claim result.sum(parcel => if parcel.is_dug() { 0 } else { parcel.tonnes })
+    == if @is_dug_by(day) { 0 } else { @tonnes }
 
   parcels = @pieces.map(piece => @parcel(piece, day))
   proof sum_scaled(parcels, @grade, parcel => parcel.tonnes, parcel => parcel.tonnes * parcel.grade)

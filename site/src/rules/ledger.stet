@@ -2,6 +2,8 @@
 import ./parcel { Destination, Fate, Parcel }
 import ./rock { Grade, Measure, Rock }
 
+part proofs/ledger
+
 pub data Ledger {
   ore_milled: Rock = Rock {},
   waste_dumped: Rock = Rock {},
@@ -72,6 +74,10 @@ pub proof fn every_tonne_is_somewhere(parcels: [Parcel], cutoff: Grade) {
   claim holds(ledger.dumped(), parcels, p => p.sent_to() == some(:dump))
   claim holds(ledger.dug(), parcels, p => p.is_dug())
   claim holds(ledger.not_dug, parcels, p => not p.is_dug())
+
+  // Without these, the search for a proof is long and may miss it.
+  destinations_by_fate(parcels, cutoff, :tonnes)
+  destinations_by_fate(parcels, cutoff, :gold)
 }
 
 // Only rock that was hauled somewhere counts as lost, as unwanted or as planned for the mill.
@@ -82,4 +88,8 @@ pub proof fn only_dug_rock_is_judged(parcels: [Parcel], cutoff: Grade) {
   claim holds(ledger.dug_ore(), parcels, p => p.grade >= cutoff and p.is_dug())
   claim holds(ledger.planned_feed(), parcels, p => p.planned == :mill and p.is_dug())
   claim holds(ledger.off_line(), parcels, p => p.is_dug() and p.sent_to() != some(p.planned))
+
+  // Without these, the search for a proof is long and may miss it.
+  judgements_by_fate(parcels, cutoff, :tonnes)
+  judgements_by_fate(parcels, cutoff, :gold)
 }
