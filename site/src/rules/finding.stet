@@ -50,7 +50,6 @@ fn worst_of(crews: [Crew]) -> Crew? {
 
   var worst: Crew? = none
   for at, crew in crews {
-    invariant if worst is some(other) { crews.has(other) and other.off_line > 0 }
     invariant every other in crews[..at] { is_no_worse(other.off_line, other.dug, worst) }
 
     (off_line, dug) = if worst is some(other) { (other.off_line, other.dug) } else { (0, 1) }

@@ -188,7 +188,7 @@ pub fn spreadsheet(pieces: [Misplaced]) -> Text {
   out.write_row(headings)
   proof csv.written_table_grows(out.pending_text(), "", table, 0, out)
   for at, piece in pieces {
-    invariant out.escapes_formulas() and out.separator_byte() == ',' and out.is_between_rows()
+    // The text so far is the headings and the pieces before this one.
     invariant csv.is_written_table(out.pending_text(), table[..at + 1], ',', true)
 
     spec before = out.pending_text()

@@ -12,11 +12,6 @@ spec fn Figure.among(self, parcels: [Parcel]) -> Int {
 proof fn one_block(figure: Figure, block: Block) {
   spec parcels = block.pieces.map(piece => block.parcel(piece, figure.day))
   claim figure.among(parcels) == figure.part_from(block)
-
-  prove every piece in block.pieces {
-    block.parcel(piece, figure.day).amount(figure.measure)
-      == amount_of(piece, block.grade, figure.measure)
-  }
 }
 
 proof fn all_blocks(figure: Figure, blocks: [Block]) {
