@@ -47,34 +47,47 @@ The brief left these open, so they're decisions:
 
 ## The rules that it keeps
 
-These are proved for any blocks, cut-off and day. The proofs say nothing of numbers too large for 64
-bits, where the code panics.
+These are proved for any blocks, filter, cut-off and day. The proofs say nothing of numbers too
+large for 64 bits, where the code panics.
 
 | Rule | What's proved | In site/src/rules/ |
 |-|-|-|
-| Every dug tonne goes to exactly one destination. | The totals for the mill and the dump hold just the tonnes and gold that were hauled to each, at any cut-off, and together they're all that was dug. | ledger.stet |
-| Metal is conserved when blocks are split. | A block's pieces have all of its tonnes and gold, and no more. | block.stet |
+| Every dug tonne goes to exactly one destination. | The mill's tonnes and gold are just those of the dug blocks' pieces inside the surveyed line, at any cut-off. The dump's are those of the pieces outside it, and together they're all that was dug. The plan's promise is the dug pieces inside the planned line. | totals.stet, ledger.stet |
+| Metal is conserved when blocks are split. | A block's pieces have all of its tonnes and gold, and no more. In the accounts, each piece appears once, with its own tonnes and destinations, and its block's level, grade and crew. | block.stet |
+| A piece weighs what its area does. | Each piece is within a tonne of its own share of the block's measured area, and only one that weighs under a tonne can be dropped. Its destinations go by which lines its shapes are found to be inside, and no two pieces have the same pair. Cutting, placing and measuring the shapes is only tested. | block.stet, rock.stet |
 | Average richness is weighted by tonnage. | A total's grade is its gold over its tonnes, to the nearest 0.01 g/t, and no rock has no grade. | rock.stet, ledger.stet |
-| Rock that hasn't been dug is never lost. | A block is in the ground until the day that it's dug. Lost ore is just the ore that was hauled to the dump, and unwanted waste just the waste that was hauled to the mill. | block.stet, ledger.stet |
-| Blame goes to the right party. | Digging is never blamed for rock that went where it was planned to, nor the plan for rock that didn't. | parcel.stet |
-| The explanation leaves nothing over. | Each step from a perfect feed to the real one accounts for all of its change in tonnes and gold. | bridge.stet |
-| A chart counts nothing twice. | Each dug piece that passes the other charts' filters belongs to exactly one of a chart's groups. | filter.stet |
+| Rock that hasn't been dug is never lost. | A block is in the ground until the day that it's dug. Lost ore is just the dug ore outside the surveyed line, and unwanted waste just the dug waste inside it. | block.stet, totals.stet |
+| Blame goes to the right party. | A mistake is the plan's if the rock went where it was planned to, and the digging's if it didn't. The crew that's named has the largest share of its own rock off the line, and one is named whenever any strayed. | totals.stet, parcel.stet, finding.stet |
+| The explanation leaves nothing over. | Each step from a perfect feed to the real one accounts for all of its change in tonnes and gold. The flow's four ends have the accounts' own totals. | bridge.stet, ../drawing/ribbons.stet |
+| A filter keeps just the chosen rock. | It keeps all the dug rock that matches every choice, all the rock in the ground on the chosen levels, and nothing else. | filter.stet |
+| A chart counts nothing twice. | A chart has one bar for each group, with just that group's rock. For each dug fate, its bars' tonnes and gold add up to the totals that the other two charts' choices leave. | filter.stet |
+| The table agrees with the summary. | Every row is a misplaced piece of a chosen block that had been dug. Under each of the four mistakes the rows add up to the summary's tonnes and gold, and so in all to the ore lost and the waste milled. | misplaced.stet |
+| The download has the table's numbers. | The file has the headings and one line for each row that it's given, and every number reads back exactly. | misplaced.stet |
 
-These are only tested:
+The proofs start from the shapes that a block was cut into, and stop at the figures that the views
+are given. One thing is checked as the page runs: a block whose shapes have no area, or no finite
+one, panics and isn't weighed. These are only tested:
 
-- **The geometry,** which uses floating point: where a line cuts a block, which side of a line
-  each piece is on, and that each gets the weight of its own area. Tests use shapes worked out by
-  hand, generated outlines, and the areas that the mine's own lines enclose.
-- **The filters' choice of rock,** the crew that strayed most, the table and its download.
-- **All that the page shows,** including that it takes its averages from the proved function. Page
-  tests read back the figures, the areas on the plan and the charts' shapes, and compare them with
-  a plain model in site/src/reading.tests. That model starts from the same split blocks.
+- **The geometry,** which uses floating point: where a line cuts a block, whether a point is inside
+  a line, and a shape's area. Tests use shapes worked out by hand, and a model that measures a block
+  in thin strips and shares no code with the geometry (site/src/rules/strips.tests). Every piece of
+  every block in the mine is compared with that model, and so are blocks under generated lines.
+- **The made-up mine,** including that no two blocks share a place or a name.
+- **The way from the controls to the rules:** the address, what pressing a bar chooses, and that
+  each view passes on the chosen filter, day and cut-off.
+- **The table's sorting and paging,** that it gives all of its rows to the download, and the words
+  in the file.
+- **All that the page shows,** including the headline's wording, and that it takes its averages from
+  the proved function. Page tests read back the figures, the labels, the shapes on the plan and the
+  charts' shapes, and compare them with a plain model in site/src/reading.tests. That model starts
+  from the same split blocks, which the strips check.
 
 ## The code
 
 In site/src/, rules/ has the accounts and the geometry, made_up/ invents the mine from a fixed seed,
 and drawing/ lays out paths and charts. None of those has any state. dashboard.stet holds what the
-person has chosen, and views/ draws it.
+person has chosen, and views/ draws it. rules/totals.stet only states a claim, and rules/proofs/ has
+the longer lemmas.
 
 The page uses Stet's look, data table, zoomable, dialog, tooltips and icons. It leaves out:
 

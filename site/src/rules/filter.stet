@@ -174,6 +174,7 @@ proof fn groups_add_up(
     == filter.without(chart).total(parcels, cutoff, fate, measure)
 }
 
+// The tonnes or the gold of the chosen parcels that met one fate.
 pub spec fn Filter.total(
   self,
   parcels: [Parcel],
