@@ -32,7 +32,7 @@ test "if rock reached the mill when none was planned for it, the headline makes 
     == ["0 t 0.00 kg of gold", "0 t", "0 t", "17 t 100.0% of its feed", "0 t", "17 t"]
 }
 
-test "if rock was planned for the mill and none arrived, the headline makes up no grade" {
+test "if planned rock never reached the mill, the headline gives the promise and names the crew" {
   dug = dug_entries(day: 5).filter(it => it.excavator == "mole" and it.level == 410)
   planned = dug.filter(it => it.is_planned)
   expect not dug.any(it => it.is_milled)
@@ -40,8 +40,9 @@ test "if rock was planned for the mill and none arrived, the headline makes up n
 
   tab = open_tab("/?excavator=mole&level=410&day=5")
   nothing_came: List<Text> = [
-    "None of this rock has reached the mill.",
-    "There's no grade to compare with the plan's.",
+    "The plan promised 0.72 g/t. The mill got nothing.",
+    "All the rock that was planned for it went to the dump. "
+      + "The excavator Mole on night shift strayed most, with 1.6% of its rock off the line.",
   ]
   expect headline(tab) == nothing_came
   expect cards(tab) == ["0 t 0.00 kg of gold", "0 t", "0 t", "0 t", "0 t", "0 t"]
