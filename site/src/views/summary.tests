@@ -112,3 +112,49 @@ test "each card's bar is divided as its tonnes are" {
   expect (widths[0] / widths[1]).is_near(13_421.0 / 6260.0, 0.01)
   expect (widths[2] / widths[3]).is_near(13_756.0 / 20_065.0, 0.01)
 }
+
+// What there is to say of some rock. Where one crew is chosen, there's no other to compare it with.
+data Story { is_promised: Bool, is_fed: Bool, has_strayed: Bool, is_one_crew: Bool }
+
+// For each story that any filter has on any day, an address that has it and that address's rock.
+fn stories() -> Map<Story, (Text, List<Entry>)> {
+  var found = Map<Story, (Text, List<Entry>)>()
+  all = dug_entries()
+  for level in ["all", "420", "410", "400", "390"] {
+    on_level = all.filter(it => level == "all" or level == "{it.level}")
+    for shift in ["all", "day", "evening", "night"] {
+      for excavator in ["all", "badger", "mole", "wombat"] {
+        chosen = on_level
+          .filter(it => shift == "all" or shift == it.shift)
+          .filter(it => excavator == "all" or excavator == it.excavator)
+        for day in 0..=15 {
+          story = Story {
+            is_promised: chosen.any(it => it.day <= day and it.is_planned),
+            is_fed: chosen.any(it => it.day <= day and it.is_milled),
+            has_strayed: chosen.any(it => it.day <= day and it.is_planned != it.is_milled),
+            is_one_crew: shift != "all" and excavator != "all",
+          }
+
+          if found.has(story) { continue }
+          address = "/?level={level}&shift={shift}&excavator={excavator}&day={day}"
+          found[story] = (address, chosen.filter(it => it.day <= day))
+        }
+      }
+    }
+  }
+
+  found
+}
+
+test "whatever is chosen, the headline gives each grade that there is, and names any crew that strayed" {
+  set_time_limit(120s)
+  tab = open_tab("/")
+  for story, (address, dug) in stories() {
+    tab.visit(address)
+    feeds = [dug.filter(it => it.is_planned), dug.filter(it => it.is_milled)]
+    grades = feeds.filter(feed => not feed.is_empty()).map(feed => grade_text(feed))
+    expect tab.texts(css(".headline b")) == grades
+    expect tab.has_text(css(".headline p"), "strayed most")
+      == (story.has_strayed and not story.is_one_crew)
+  }
+}
