@@ -40,24 +40,25 @@ fn share_of_feed(accounts: Ledger) -> Text {
 
 view Headline(received: Grade?, planned: Grade?) {
   <hgroup class="headline">
-    match (received, planned) {
-      (some(actual), some(promised)) => {
-        <h2>
-          "The plan promised " <b>{units.grade(promised)}</b> ". The mill got "
-          <b>{units.grade(actual)}</b> "."
-        </h2>
-        <p>"{comparison(actual, promised)} " <Finding/></p>
+    <h2>
+      if planned is some(promised) { "The plan promised " <b>{units.grade(promised)}</b> ". " }
+      match (received, planned) {
+        (some(actual), _) => { "The mill got " <b>{units.grade(actual)}</b> "." }
+        (none, some(_)) => "The mill got nothing."
+        (none, none) => "None of this rock has reached the mill."
       }
-      (some(actual), none) => {
-        <h2>"The mill got " <b>{units.grade(actual)}</b> "."</h2>
-        <p>"None of this rock was planned for it."</p>
-      }
-      (none, _) => {
-        <h2>"None of this rock has reached the mill."</h2>
-        <p>"There's no grade to compare with the plan's."</p>
-      }
-    }
+    </h2>
+    <p>"{explanation(received, planned)} " <Finding/></p>
   </hgroup>
+}
+
+fn explanation(received: Grade?, planned: Grade?) -> Text {
+  match (received, planned) {
+    (some(actual), some(promised)) => comparison(actual, promised)
+    (some(_), none) => "None of this rock was planned for it."
+    (none, some(_)) => "All the rock that was planned for it went to the dump."
+    (none, none) => "There's no grade to compare with the plan's."
+  }
 }
 
 fn comparison(received: Grade, planned: Grade) -> Text {
