@@ -1,6 +1,6 @@
 // Helpers for the page tests: reading figures and drawings back, and a plain model of the accounts
 // that shares none of the ledger's code.
-import test_tabs { BrowserTab, css }
+import test_tabs { BrowserTab, css, open_blank_tab }
 import ./made_up/mine { Mine, page_seed }
 import ./rules/geometry { Point, Polygon }
 import ./rules/parcel { Destination }
@@ -129,4 +129,12 @@ pub fn expect_summary(tab: BrowserTab, dug: [Entry], cutoff: Int) {
   ]
   expect tab.texts(css(".mistake li b"))
     == mistakes.map(fate => tonnes_text(with_fate(dug, cutoff, fate)))
+}
+
+pub fn open_on_phone(address: Str) -> BrowserTab {
+  tab = open_blank_tab()
+  tab.add_touch_screen()
+  tab.resize(390, 800)
+  tab.visit(address)
+  tab
 }
