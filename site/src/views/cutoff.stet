@@ -14,6 +14,8 @@ const top = 28.0
 const bottom = 20.0
 
 pub view CutoffChart() {
+  // A slider moves as soon as a finger lands, so it's put back if the finger goes on to scroll.
+  var before_touch = dashboard.cutoff
   live curves = Curves(dashboard.chosen_parcels)
 
   <section class="panel cutoff" aria-label="Cut-off chart">
@@ -55,6 +57,8 @@ pub view CutoffChart() {
         max={most_cutoff}
         value={dashboard.cutoff}
         on.input={dashboard.set_cutoff(value)}
+        on.pointerdown={@before_touch = dashboard.cutoff}
+        on.pointercancel={dashboard.set_cutoff(@before_touch)}
       />
     </div>
     <p class="blame" role="status">{blame(dashboard.accounts)}</p>

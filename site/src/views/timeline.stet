@@ -4,6 +4,8 @@ import ../dashboard
 import ../made_up/mine { last_day }
 
 pub view Timeline() {
+  // A slider moves as soon as a finger lands, so it's put back if the finger goes on to scroll.
+  var before_touch = dashboard.day
   live caption = if dashboard.day == 0 { "Before digging" } else { "End of day {dashboard.day}" }
 
   <div class="timeline">
@@ -22,6 +24,8 @@ pub view Timeline() {
       max={last_day}
       value={dashboard.day}
       on.input={dashboard.set_day(value)}
+      on.pointerdown={@before_touch = dashboard.day}
+      on.pointercancel={dashboard.set_day(@before_touch)}
     />
     <span class="day">{@caption}</span>
   </div>
