@@ -1,6 +1,7 @@
 import test_tabs { BrowserTab, css, open_tab, wait }
-import ../reading { covers, drawn, entries, grams, tonnes_text }
-import ../rules/geometry { Point }
+import ../reading { covers, drawn, entries, grams, never_dug, number, tonnes_text }
+import ../rules/block { Place }
+import ../rules/geometry { Point, Polygon }
 import ../rules/parcel { Fate }
 
 with test_tabs
@@ -142,4 +143,25 @@ test "the close-up gives the block's grade, and judges it by the cut-off" {
     expect tab.is_visible("{verdict} at this cut-off")
     expect tab.texts(css(".inspector li:not(.whole) .what")).all(it => it.starts_with(verdict))
   }
+}
+
+// Points along the dug line that show in the close-up, since they're in its frame and no hatching
+// is drawn over them.
+fn survey_on_show(tab: BrowserTab) -> List<Point> {
+  box = (tab.attribute(css(".close-up"), "viewBox") else "").words().list().map(number)
+  frame = Polygon.square(Point { x: box[0], y: box[1] }, box[2])
+  hatching = ".dug-line ~ .undug"
+  covers = if tab.count(css(hatching)) == 0 { [] } else { drawn(tab, hatching) }
+  drawn(tab, ".dug-line")
+    .flat_map(line => line.edges())
+    .flat_map(edge => List.filled_by(10, i => edge.at(F64(i) / 10.0)))
+    .filter(point => frame.contains(point) and not covers.any(cover => cover.contains(point)))
+}
+
+test "the close-up shows no survey of the next block, if that has never been dug" {
+  expect entries().first_where(it => it.block == "390-O10")?.day == never_dug
+  tab = wide_tab()
+  pick(tab, "fourth", 14, 10)
+  names = survey_on_show(tab).map(point => Place.at(:fourth, point)?.name())
+  expect names.has("390-O11") and not names.has("390-O10")
 }
