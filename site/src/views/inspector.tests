@@ -1,4 +1,5 @@
 import test_tabs { BrowserTab, css, open_tab, wait }
+import ../made_up/mine { Mine, page_seed }
 import ../reading { covers, drawn, entries, grams, never_dug, number, tonnes_text }
 import ../rules/block { Place }
 import ../rules/geometry { Point, Polygon }
@@ -145,17 +146,21 @@ test "the close-up gives the block's grade, and judges it by the cut-off" {
   }
 }
 
-// Points along the dug line that show in the close-up, since they're in its frame and no hatching
-// is drawn over them.
-fn survey_on_show(tab: BrowserTab) -> List<Point> {
+// Points along the dug line, as far as it's in the close-up's frame.
+fn survey_in_frame(tab: BrowserTab) -> List<Point> {
   box = (tab.attribute(css(".close-up"), "viewBox") else "").words().list().map(number)
   frame = Polygon.square(Point { x: box[0], y: box[1] }, box[2])
-  hatching = ".dug-line ~ .undug"
-  covers = if tab.count(css(hatching)) == 0 { [] } else { drawn(tab, hatching) }
   drawn(tab, ".dug-line")
     .flat_map(line => line.edges())
     .flat_map(edge => List.filled_by(10, i => edge.at(F64(i) / 10.0)))
-    .filter(point => frame.contains(point) and not covers.any(cover => cover.contains(point)))
+    .filter(point => frame.contains(point))
+}
+
+// Those of them that have no hatching drawn over them.
+fn survey_on_show(tab: BrowserTab) -> List<Point> {
+  hatching = ".dug-line ~ .undug"
+  covers = if tab.count(css(hatching)) == 0 { [] } else { drawn(tab, hatching) }
+  survey_in_frame(tab).filter(point => not covers.any(cover => cover.contains(point)))
 }
 
 test "the close-up shows no survey of the next block, if that has never been dug" {
@@ -164,4 +169,30 @@ test "the close-up shows no survey of the next block, if that has never been dug
   pick(tab, "fourth", 14, 10)
   names = survey_on_show(tab).map(point => Place.at(:fourth, point)?.name())
   expect names.has("390-O11") and not names.has("390-O10")
+}
+
+fn is_dug(mine: Mine, place: Place?, day: Int) -> Bool {
+  place is some(at) and (mine.block_at(at)?.dig?.day else never_dug) <= day
+}
+
+test "all along the digging face, the close-up shows the dug line just where the ground was dug" {
+  set_time_limit(120s)
+  day = each(2, 7, 11, 15)
+  mine = Mine(page_seed)
+  face = mine.blocks().filter(
+    block => block.pieces.size > 1
+      and is_dug(mine, block.place, day)
+      and not is_dug(mine, block.place.moved(1, 0), day)
+  )
+  expect not face.is_empty()
+
+  tab = wide_tab()
+  tab.type("Survey day", "{day}")
+  for block in face {
+    Place { level, column, row } = block.place
+    pick(tab, level.name, column, row)
+    expect survey_on_show(tab)
+      == survey_in_frame(tab).filter(point => is_dug(mine, Place.at(level, point), day))
+    tab.press("escape")
+  }
 }
