@@ -17,6 +17,11 @@ pub const page_seed = 7
 // A bench is all that's on one level.
 pub data Bench { level: Level, lines: Outlines, blocks: List<Block> }
 
+// The dug lines run on through these blocks, though no survey had seen them by this day.
+pub fn Bench.undug(self, day: Int) -> List<Block> {
+  @blocks.filter(block => block.dig_by(day) is none)
+}
+
 pub data Mine { benches: List<Bench> }
 
 pub fn Mine.new(seed: Int) -> Mine {

@@ -15,7 +15,7 @@ pub view BenchPlan(bench: Bench) {
   var pointed: Place? = none
   live middle = Place { level: bench.level, column: columns / 2, row: rows / 2 }
   live squares = squares_of(bench.blocks)
-  live undug = bench.blocks.filter(block => block.dig_by(dashboard.day) is none)
+  live undug = bench.undug(dashboard.day)
   live dug = bench.blocks.filter(is_dug_and_chosen)
 
   fn place_under(event: PointerEvent) -> Place? {

@@ -1,14 +1,15 @@
 // A close-up of one block, with the pieces that the lines cut it into.
 import icons { Icon }
 import ../dashboard
-import ../drawing/paths { path_of }
-import ../rules/block { Block, Outlines, side }
+import ../drawing/paths { path_of, squares_of }
+import ../made_up/mine { Bench }
+import ../rules/block { Block, side }
 import ../units
 
 // How much of the ground around the block is shown, in metres.
 const surround = 1.2
 
-pub view Inspector(block: Block, lines: Outlines) {
+pub view Inspector(block: Block, bench: Bench) {
   live dig = block.dig_by(dashboard.day)
 
   <aside
@@ -30,7 +31,7 @@ pub view Inspector(block: Block, lines: Outlines) {
       </button>
     </header>
     <div class="overview">
-      <CloseUp block={block} lines={lines}/>
+      <CloseUp block={block} bench={bench}/>
       <div class="facts">
         <b>{units.grade(block.grade)}</b>
         <span>
@@ -68,7 +69,7 @@ pub view Inspector(block: Block, lines: Outlines) {
   </aside>
 }
 
-view CloseUp(block: Block, lines: Outlines) {
+view CloseUp(block: Block, bench: Bench) {
   live corner = block.place.corner()
   live span = side + 2.0 * surround
 
@@ -84,8 +85,11 @@ view CloseUp(block: Block, lines: Outlines) {
         fate = block.parcel(piece, dashboard.day).fate(dashboard.cutoff)
         <path class="piece fate-{fate.name}" d={path_of(piece.patch.shards)}/>
       }
-      <path class="line dug-line" d={path_of(lines.surveyed)}/>
+      <path class="line dug-line" d={path_of(bench.lines.surveyed)}/>
+
+      // As on the plan, ground that hasn't been dug hides the dug line.
+      <path class="undug" d={squares_of(bench.undug(dashboard.day))}/>
     }
-    <path class="line planned-line" d={path_of(lines.planned)}/>
+    <path class="line planned-line" d={path_of(bench.lines.planned)}/>
   </svg>
 }

@@ -61,7 +61,7 @@ view Pit(only_level: Level?) {
       // The close-up keeps to the side of the frame that its block isn't on.
       is_on_left = spot_of(place, only_level is not none).x < @zoom.x
       <div class="over" class.right={is_on_left}>
-        <Inspector block={block} lines={dashboard.mine.bench(place.level).lines}/>
+        <Inspector block={block} bench={dashboard.mine.bench(place.level)}/>
       </div>
     }
   </div>
