@@ -1,6 +1,6 @@
 // Helpers for the page tests: reading figures and drawings back, and a plain model of the accounts
 // that shares none of the ledger's code.
-import test_tabs { BrowserTab, css, open_blank_tab }
+import test_tabs { BoundingBox, BrowserTab, css, open_blank_tab }
 import ./made_up/mine { Mine, page_seed }
 import ./rules/geometry { Point, Polygon }
 import ./rules/parcel { Destination }
@@ -137,4 +137,16 @@ pub fn open_on_phone(address: Str) -> BrowserTab {
   tab.resize(390, 800)
   tab.visit(address)
   tab
+}
+
+// Checks that all of the picked block is in the plan's frame, and none is under the close-up.
+pub fn expect_picked_in_sight(tab: BrowserTab) {
+  frame = tab.bounding_box(css(".zoomable-frame"))
+  box = tab.bounding_box(css(".picked"))
+
+  // Edges that meet may be drawn a fraction of a pixel apart.
+  block = BoundingBox { x: box.x + 0.5, y: box.y + 0.5, width: box.width - 1.0, height: box.height - 1.0 }
+  expect frame.x <= block.x and block.x + block.width <= frame.x + frame.width
+  expect frame.y <= block.y and block.y + block.height <= frame.y + frame.height
+  expect not block.overlaps(tab.bounding_box(css(".inspector")))
 }

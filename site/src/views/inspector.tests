@@ -1,6 +1,8 @@
 import test_tabs { BrowserTab, css, open_tab, wait }
 import ../made_up/mine { Mine, page_seed }
-import ../reading { covers, drawn, entries, grams, never_dug, number, tonnes_text }
+import ../reading {
+  covers, drawn, entries, expect_picked_in_sight, grams, never_dug, number, tonnes_text,
+}
 import ../rules/block { Place }
 import ../rules/geometry { Point, Polygon }
 import ../rules/parcel { Fate }
@@ -104,6 +106,14 @@ test "the close-up doesn't cover its block" {
     pick(tab, level, column, 7)
     expect not tab.bounding_box(css(".inspector")).overlaps(tab.bounding_box(css(".picked")))
   }
+}
+
+test "on a small laptop, the close-up doesn't cover the block that the keyboard starts from" {
+  tab = open_tab("/?level=410")
+  tab.resize(1100, 800)
+  tab.press_in("Pick a block on the 410 level", "enter")
+  wait(1s)
+  expect_picked_in_sight(tab)
 }
 
 test "pointing names a block, and works when the plan is zoomed, where a drag picks nothing" {

@@ -1,6 +1,6 @@
 import csv
 import test_tabs { css, open_tab, wait }
-import ../reading { Entry, dug_entries, weight }
+import ../reading { Entry, dug_entries, expect_picked_in_sight, weight }
 import ../rules/parcel { Fate, mistakes }
 
 with test_tabs
@@ -97,4 +97,26 @@ test "a block's name finds it even when the plan is zoomed in somewhere else" {
   picked = tab.bounding_box(css(".picked"))
   expect picked.overlaps(tab.bounding_box(css(".pit"))) and picked.width > 50.0
   expect not picked.overlaps(tab.bounding_box(css(".inspector")))
+}
+
+test "a block's name finds it on a phone's zoomed plan" {
+  tab = open_tab("/")
+  tab.resize(390, 800)
+  for _ in 0..3 { tab.click("Zoom in") }
+  tab.click("400-E9")
+  wait(1s)
+  expect_picked_in_sight(tab)
+}
+
+test "a block's name finds it again after the plan has been moved away" {
+  tab = open_tab("/")
+  tab.resize(1440, 900)
+  for _ in 0..2 { tab.click("Zoom in") }
+  tab.click("420-F10")
+  for _ in 0..12 { tab.press_in("Plan of the pit", "right") }
+  wait(1s)
+  expect not tab.bounding_box(css(".picked")).overlaps(tab.bounding_box(css(".pit")))
+  tab.click("420-F10")
+  wait(1s)
+  expect_picked_in_sight(tab)
 }
