@@ -18,6 +18,9 @@ pub var is_replaying = false
 pub var colouring = Colouring.fate
 pub var inspected: Place? = none
 
+// Counts the times that a block was picked, so that the plan finds it again if it's the same one.
+pub var picks = 0
+
 pub live blocks = @mine.blocks()
 pub live parcels = parcels_of(@blocks, @day)
 pub live chosen_parcels = @filter.apply(@parcels)
@@ -31,6 +34,7 @@ pub fn choose(next: Filter) {
 // The close-up takes the focus, so that its arrow keys work at once.
 pub fn inspect(place: Place) {
   @inspected = place
+  @picks += 1
   Window.focus("inspector")
 }
 

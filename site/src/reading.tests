@@ -145,7 +145,13 @@ pub fn expect_picked_in_sight(tab: BrowserTab) {
   box = tab.bounding_box(css(".picked"))
 
   // Edges that meet may be drawn a fraction of a pixel apart.
-  block = BoundingBox { x: box.x + 0.5, y: box.y + 0.5, width: box.width - 1.0, height: box.height - 1.0 }
+  block = BoundingBox {
+    x: box.x + 0.5,
+    y: box.y + 0.5,
+    width: box.width - 1.0,
+    height: box.height - 1.0,
+  }
+
   expect frame.x <= block.x and block.x + block.width <= frame.x + frame.width
   expect frame.y <= block.y and block.y + block.height <= frame.y + frame.height
   expect not block.overlaps(tab.bounding_box(css(".inspector")))

@@ -16,10 +16,10 @@ header button { margin-right: -0.4rem; }
 h3 { margin: 0; font-family: var(--font-heading); font-size: 1.1rem; }
 
 .overview { display: flex; align-items: center; gap: 1rem; }
-.facts { display: grid; color: var(--muted-foreground); }
+.facts { display: grid; flex: none; color: var(--muted-foreground); }
 .facts b { color: var(--foreground); font-size: 1.4rem; }
 
-.close-up { flex: none; width: 9rem; border: 1px solid var(--border); border-radius: 0.4rem; }
+.close-up { flex: 0 1 9rem; min-width: 0; border: 1px solid var(--border); border-radius: 0.4rem; }
 .piece { fill: var(--fate); }
 .undug { fill: url(#hatch); }
 .line { fill: none; stroke: var(--foreground); stroke-width: 0.09; stroke-linejoin: round; }

@@ -9,7 +9,7 @@
 .benches.single { grid-template-columns: 1fr; --line-width: 0.2; }
 
 .pit { position: relative; margin-block: auto; }
-.over { position: absolute; top: 1.5rem; left: 0; width: 21.5rem; }
+.over { position: absolute; top: 1.5rem; left: 0; width: min(21.5rem, 50%); }
 .over.right { right: 0; left: auto; }
 
 .legend {

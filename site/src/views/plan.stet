@@ -1,8 +1,8 @@
 // The plan: each level's blocks, coloured by what became of them, under the two sets of lines.
+import page
 import extra/zoomable { Zoom, Zoomable }
 import ../dashboard { Colouring }
 import ../drawing/paths { shade_floors }
-import ../rules/block { Place, columns, rows }
 import ../rules/geometry { Point }
 import ../rules/parcel { Fate, Level, mistakes }
 import ../units
@@ -38,17 +38,17 @@ pub view Plan() {
 
 view Pit(only_level: Level?) {
   var zoom = Zoom()
+  var picked_x = 0.5
   live benches = dashboard.mine.benches.filter(it => (only_level else it.level) == it.level)
 
   // The table and the arrow keys can pick a block that the zoom has left out of the frame.
-  task keep_block_in_frame {
-    restart on dashboard.inspected
+  task keep_block_in_sight {
+    restart on dashboard.inspected, dashboard.picks
 
-    spot = spot_of(dashboard.inspected else return, only_level is not none)
-    distance = max((spot.x - @zoom.x).abs(), (spot.y - @zoom.y).abs())
-    reach = 0.5 / @zoom.scale
-    if distance <= reach { return }
-    @zoom = Zoom(@zoom.scale, spot.x.clamp(reach, 1.0 - reach), spot.y.clamp(reach, 1.0 - reach))
+    await next_draw()
+    spot = picked_spot() else return
+    @picked_x = spot.middle.x
+    @zoom = zoom_to_show(spot, @zoom)
   }
 
   <div class="pit" style.--thinning={1.0 / @zoom.scale.sqrt()}>
@@ -59,24 +59,45 @@ view Pit(only_level: Level?) {
     </Zoomable>
     if dashboard.inspected is some(place) and dashboard.mine.block_at(place) is some(block) {
       // The close-up keeps to the side of the frame that its block isn't on.
-      is_on_left = spot_of(place, only_level is not none).x < @zoom.x
-      <div class="over" class.right={is_on_left}>
+      <div class="over" class.right={@picked_x < @zoom.x}>
         <Inspector block={block} bench={dashboard.mine.bench(place.level)}/>
       </div>
     }
   </div>
 }
 
-// Roughly where a block is in the whole picture, from 0 to 1 each way. The picture has one level,
-// or four in two rows.
-fn spot_of(place: Place, is_alone: Bool) -> Point {
-  within = Point {
-    x: (F64(place.column) + 0.5) / F64(columns),
-    y: (F64(place.row) + 0.5) / F64(rows),
+// Where a block is in the whole picture, which runs from 0 to 1 each way.
+data Spot { middle: Point, half_width: F64, half_height: F64 }
+
+// This is measured, since the style sheet decides how much room the captions and buttons take.
+fn picked_spot() -> Spot? {
+  block = try page.rect(".picked")
+  picture = try page.rect(".benches")
+  half_width = block.width / 2.0 / picture.width
+  half_height = block.height / 2.0 / picture.height
+  middle = Point {
+    x: (block.x - picture.x) / picture.width + half_width,
+    y: (block.y - picture.y) / picture.height + half_height,
   }
 
-  quarter = Point { x: F64(Int(place.level) % 2), y: F64(Int(place.level) / 2) }
-  if is_alone { within } else { (quarter + within) / 2.0 }
+  Spot { middle, half_width, half_height }
+}
+
+// Pans, if it must, until the block is wholly in the frame's left half or its right half. The
+// close-up may fill the other.
+fn zoom_to_show(spot: Spot, zoom: Zoom) -> Zoom {
+  reach = 0.5 / zoom.scale
+  across = (spot.middle.x - zoom.x).abs()
+  down = (spot.middle.y - zoom.y).abs()
+  inward = if spot.middle.x < 0.5 { reach / 2.0 } else { -reach / 2.0 }
+  x = if spot.half_width <= across <= reach - spot.half_width {
+    zoom.x
+  } else {
+    spot.middle.x + inward
+  }
+
+  y = if down <= reach - spot.half_height { zoom.y } else { spot.middle.y }
+  Zoom(zoom.scale, x.clamp(reach, 1.0 - reach), y.clamp(reach, 1.0 - reach))
 }
 
 const legend_fates: List<Fate> = mistakes + [Fate.ore_milled, Fate.waste_dumped]
