@@ -156,3 +156,11 @@ pub fn expect_picked_in_sight(tab: BrowserTab) {
   expect frame.y <= block.y and block.y + block.height <= frame.y + frame.height
   expect not block.overlaps(tab.bounding_box(css(".inspector")))
 }
+
+// All that the page says once the keyboard has unfolded what's folded, and opened the guide.
+pub fn text_by_keyboard(tab: BrowserTab) -> Text {
+  for label in tab.texts(css("summary")) { tab.press_in(label, "enter") }
+  page = tab.screen()
+  tab.press_in("How to read this", "enter")
+  "{page} {tab.screen()}"
+}

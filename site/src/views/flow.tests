@@ -1,6 +1,7 @@
 import test_tabs { BrowserTab, css, open_tab }
 import ../reading {
-  Entry, dug_entries, entries, grade_text, grams, never_dug, number, tonnes_text, weight, with_fate,
+  Entry, dug_entries, entries, grade_text, grams, never_dug, number, text_by_keyboard, tonnes_text,
+  weight, with_fate,
 }
 
 with test_tabs
@@ -61,4 +62,10 @@ test "rock in the ground is given apart, for the levels that are chosen" {
   expect tab.is_visible("{undug} is still in the ground, and none of that counts as lost.")
   tab.click("420 level")
   expect tab.is_visible("Nothing here is still in the ground.")
+}
+
+test "the tonnes of ore milled can be read without a mouse" {
+  tab = open_tab("/")
+  expected = tonnes_text(with_fate(dug_entries(), 80, "ore_milled"))
+  expect text_by_keyboard(tab).contains("Ore milled: {expected}")
 }
