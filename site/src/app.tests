@@ -1,5 +1,6 @@
 import test_tabs { css, open_tab, wait }
-import ./reading { dug_entries, expect_summary, open_on_phone }
+import ./reading { dug_entries, expect_summary, open_on_phone, text_by_keyboard }
+import ./rules/parcel { Fate }
 
 with test_tabs
 
@@ -68,4 +69,17 @@ test "a finger still sets a slider by a tap or by a drag along it" {
 test "no run of random steps makes the page panic" {
   set_time_limit(120s)
   open_tab("/").run_random_steps(40)
+}
+
+// A bar's segments are left out, since pressing the bar puts their figures in the summary.
+test "whatever a tooltip says can also be read without a mouse" {
+  tab = open_tab(each("/", "/?excavator=mole&level=410&day=5", "/?day=0"))
+  ribbons = Fate.all.filter(it => it != :not_dug).map(it => css(".ribbon.fate-{it.name}"))
+  tipped = ribbons + [css(".heads .rate")]
+  expect tab.count(css("[data-tip]:not(.bar *)")) == tipped.size
+  tips = tipped.filter_map(it => tab.attribute(it, "data-tip"))
+  expect tips.size == tipped.size
+
+  text = text_by_keyboard(tab).lower_ascii()
+  expect tips.filter(it => not text.contains(it.lower_ascii())) == []
 }
