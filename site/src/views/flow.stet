@@ -31,7 +31,7 @@ pub view Flow() {
           class="ribbon fate-{fate.name}"
           d={ribbon_path(fate, @accounts)}
           stroke-width={height_of(@accounts.of(fate), @accounts).round_to(2)}
-          data-tip="{fate.label}: {units.tonnes(@accounts.of(fate).tonnes)}"
+          data-tip={caption(fate, @accounts)}
         />
       }
       if @accounts.dug().tonnes == 0 {
@@ -46,7 +46,19 @@ pub view Flow() {
       <i class="swatch fate-not_dug"></i>
       <span>{in_ground(@accounts)}</span>
     </p>
+    <details>
+      <summary>"Each ribbon's tonnes"</summary>
+      <ul>
+        for fate in layers {
+          <li><i class="swatch fate-{fate.name}"></i>{caption(fate, @accounts)}</li>
+        }
+      </ul>
+    </details>
   </section>
+}
+
+fn caption(fate: Fate, accounts: Ledger) -> Text {
+  "{fate.label}: {units.tonnes(accounts.of(fate).tonnes)}"
 }
 
 view Post(end: End, ledger: Ledger) {

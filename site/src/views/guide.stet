@@ -36,7 +36,11 @@ view Guide() {
   <Fates/>
   <p>
     "A mistake is " <b>"the plan's"</b> " if the rock went just where the plan sent it, and "
-    <b>"the digging's"</b> " if it didn't. It's " <b>"luck"</b> " when the two mistakes cancel out."
+    <b>"the digging's"</b>
+    " if it didn't. It's "
+    <b>"luck"</b>
+    " when the two mistakes cancel out. "
+    <b>"Off line"</b> " is the share of dug tonnes that didn't go where the plan sent them."
   </p>
   <p>
     "Moving the cut-off moves no rock. It changes only what counts as ore, and so who's to blame. "
