@@ -1,6 +1,7 @@
 // The bridge from a perfect feed for the mill, by way of the planned one, to the one that it got.
 import ./ledger { Ledger }
-import ./rock { Rock }
+import ./parcel { Destination, fate_when }
+import ./rock { Measure, Rock }
 
 pub type Effect = total | removes | adds
 
@@ -57,5 +58,33 @@ pub proof fn nothing_is_unexplained(stage: Stage, ledger: Ledger) {
     :total => after == before and after == stage.rock(ledger)
     :adds => after == before.plus(stage.rock(ledger))
     :removes => before == after.plus(stage.rock(ledger))
+  }
+}
+
+// Whether dug rock belongs in a stage's row, by what the row's label says.
+spec fn Stage.counts(self, is_ore: Bool, planned: Destination, sent: Destination) -> Bool {
+  match self {
+    :perfect => is_ore
+    :ore_outside_plan => is_ore and planned == :dump
+    :waste_inside_plan => not is_ore and planned == :mill
+    :planned => planned == :mill
+    :ore_missed => is_ore and planned == :mill and sent == :dump
+    :waste_taken => not is_ore and planned == :dump and sent == :mill
+    :ore_rescued => is_ore and planned == :dump and sent == :mill
+    :waste_avoided => not is_ore and planned == :mill and sent == :dump
+    :received => sent == :mill
+  }
+}
+
+// A bridge that closes could still be empty, or have its rows under the wrong labels. So each row
+// has all the rock of its own kinds, and no other.
+pub proof fn each_row_has_its_own_rock(stage: Stage, ledger: Ledger, measure: Measure) {
+  claim if stage.rock(ledger) returns row {
+    row.amount(measure) == [true, false].sum(is_ore => {
+      Destination.all.sum(planned => Destination.all.sum(sent => {
+        rock = ledger.of(fate_when(is_ore, planned, sent))
+        if stage.counts(is_ore, planned, sent) { rock.amount(measure) } else { 0 }
+      }))
+    })
   }
 }
