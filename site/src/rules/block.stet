@@ -65,10 +65,16 @@ pub fn Block.new(place: Place, tonnes: Tonnes, grade: Grade, dig: Dig?, lines: O
   claim result.tonnes == tonnes and result.grade == grade
 
   // Each patch that the lines make gets the weight of its own area.
-  claim is_weighed(result.pieces, patches_of(place, lines), tonnes)
+  claim is_weighed(result.pieces, patches_of(shards_of(place, lines), lines), tonnes)
   claim every piece in result.pieces { is_labelled(piece.patch, lines) }
 
-  Block { place, tonnes, grade, dig, pieces: weigh(patches_of(place, lines), tonnes) }
+  Block {
+    place,
+    tonnes,
+    grade,
+    dig,
+    pieces: weigh(patches_of(shards_of(place, lines), lines), tonnes),
+  }
 }
 
 // Whether the pieces are these patches, each within a tonne of what its own area weighs. Only a
@@ -124,27 +130,47 @@ spec fn is_labelled(patch: Patch, lines: Outlines) -> Bool {
   }
 }
 
-fn patches_of(place: Place, lines: Outlines) -> List<Patch> {
+// The shapes that the lines cut a block into.
+fn shards_of(place: Place, lines: Outlines) -> List<Polygon> {
+  var cuts = (lines.planned + lines.surveyed).flat_map(outline => outline.edges())
+  cuts.retain(edge => edge.is_near_square(place.corner(), side))
+  place.square().shatter(cuts)
+}
+
+fn patches_of(shards: [Polygon], lines: Outlines) -> List<Patch> {
   claim every patch in result { is_labelled(patch, lines) }
   claim are_distinct(result)
 
-  var cuts = (lines.planned + lines.surveyed).flat_map(outline => outline.edges())
-  cuts.retain(edge => edge.is_near_square(place.corner(), side))
-
-  var grouped = Map<(Destination, Destination), List<Polygon>>()
-  for shard in place.square().shatter(cuts) {
-    invariant every (planned, surveyed), shards in grouped {
-      every other in shards {
-        planned == destination(lines.planned, other)
-          and surveyed == destination(lines.surveyed, other)
-      }
-    }
-
-    sides = (destination(lines.planned, shard), destination(lines.surveyed, shard))
-    grouped.get_or_insert(sides, []).push(shard)
+  // No shard is lost, repeated or made up.
+  claim every patch in result {
+    identical(patch.shards, shards_on((patch.planned, patch.surveyed), shards, lines))
   }
 
-  grouped.map((sides, shards) => Patch { planned: sides.0, surveyed: sides.1, shards })
+  claim every shard in shards {
+    any patch in result { (patch.planned, patch.surveyed) == sides_of(shard, lines) }
+  }
+
+  var grouped = Map<(Destination, Destination), List<Polygon>>()
+  for i, shard in shards {
+    invariant every sides, own in grouped { identical(own, shards_on(sides, shards[..i], lines)) }
+    invariant every other in shards[..i] { grouped.has(sides_of(other, lines)) }
+
+    grouped.get_or_insert(sides_of(shard, lines), []).push(shard)
+  }
+
+  grouped.map((sides, own) => Patch { planned: sides.0, surveyed: sides.1, shards: own })
+}
+
+spec fn shards_on(
+  sides: (Destination, Destination),
+  shards: [Polygon],
+  lines: Outlines,
+) -> [Polygon] {
+  shards.filter(shard => sides_of(shard, lines) == sides)
+}
+
+fn sides_of(shard: Polygon, lines: Outlines) -> (Destination, Destination) {
+  (destination(lines.planned, shard), destination(lines.surveyed, shard))
 }
 
 fn destination(outlines: [Polygon], shard: Polygon) -> Destination {
