@@ -1,7 +1,7 @@
 import csv
 import test_tabs { css, open_tab, wait }
-import ../reading { Entry, dug_entries, expect_picked_in_sight, weight }
-import ../rules/parcel { Fate, mistakes }
+import ../reading { Entry, dug_entries, expect_picked_in_sight, number, weight }
+import ../rules/parcel { Fate, Shift, mistakes }
 
 with test_tabs
 
@@ -119,4 +119,44 @@ test "a block's name finds it again after the plan has been moved away" {
   tab.click("420-F10")
   wait(1s)
   expect_picked_in_sight(tab)
+}
+
+// What a column is sorted by: a number, a place in a fixed order, or a block's name.
+fn sort_key(column: Int, cell: Str) -> (F64, Text, Int) {
+  match column {
+    0 => (number(cell[..3]), Text(cell[4..5]), whole_number(cell[5..]))
+    1 => (F64(Fate.all.find_where(it => it.label == cell) else -1), "", 0)
+    6 => (F64(Shift.all.find_where(it => it.label == cell) else -1), "", 0)
+    7 => (0.0, Text(cell), 0)
+    else => (number(cell), "", 0)
+  }
+}
+
+test "each heading sorts both ways, and the pages and the download have every row in that order" {
+  set_time_limit(120s)
+  column = each(0..8)
+  tab = open_tab("/?level=390")
+  tab.click("Download CSV")
+  unsorted = csv.rows(tab.downloads()[0].text(), ',')
+
+  var orders: List<List<(F64, Text, Int)>> = []
+  for press in 1..=2 {
+    tab.click(css(".pieces th button", showing: unsorted[0][column]))
+    tab.click("Download CSV")
+    rows = csv.rows(tab.downloads()[press].text(), ',')[1..]
+    expect rows.sorted() == unsorted[1..].sorted()
+    orders.push(rows.map(row => sort_key(column, row[column])))
+
+    var shown = tab.texts(css(".pieces tbody td"))
+    for _ in 0..(rows.size - 1) / 10 {
+      tab.click("Next page")
+      shown += tab.texts(css(".pieces tbody td"))
+    }
+
+    expect tab.is_disabled("Next page")
+    expect shown.map(it => it.replace(",", "")) == rows.flat_map(row => row)
+  }
+
+  rising = orders[0].sorted()
+  expect orders.has(rising) and orders.has(rising.reversed())
 }
