@@ -131,8 +131,18 @@ pub fn bars(parcels: [Parcel], filter: Filter, cutoff: Grade) -> List<Bar> {
     filter.only(bar.group).is_entered_in(bar.ledger, parcels, cutoff)
   }
 
-  Chart.all.flat_map(chart => chart.groups()
-    .map(group => Bar { chart, group, ledger: filter.only(group).accounts(parcels, cutoff) }))
+  var all = List<Bar>()
+  for i, chart in Chart.all {
+    invariant every other: Chart {
+      all.filter(bar => bar.chart == other).map(bar => bar.group)
+        == if Int(other) < i { other.groups() } else { [] }
+    }
+
+    all.append(chart.groups()
+      .map(group => Bar { chart, group, ledger: filter.only(group).accounts(parcels, cutoff) }))
+  }
+
+  all
 }
 
 // A chart's bars add up to the totals that the other charts' choices leave, for each dug fate.

@@ -85,7 +85,15 @@ pub proof fn only_dug_rock_is_judged(parcels: [Parcel], cutoff: Grade) {
   spec ledger = tally(parcels, cutoff)
   claim holds(ledger.lost_ore(), parcels, p => p.grade >= cutoff and p.sent_to() == some(:dump))
   claim holds(ledger.milled_waste(), parcels, p => p.grade < cutoff and p.sent_to() == some(:mill))
-  claim holds(ledger.dug_ore(), parcels, p => p.grade >= cutoff and p.is_dug())
+  claim holds(ledger.dug_ore(), parcels, p => p.grade >= cutoff and p.is_dug()) by {
+    // Without this, the search for a proof is long.
+    prove every measure: Measure {
+      ledger.dug_ore().amount(measure) == under(parcels, cutoff, measure, [
+        :ore_milled, :ore_rescued, :lost_by_plan, :lost_by_digging,
+      ])
+    }
+  }
+
   claim holds(ledger.planned_feed(), parcels, p => p.planned == :mill and p.is_dug())
   claim holds(ledger.off_line(), parcels, p => p.is_dug() and p.sent_to() != some(p.planned))
 
