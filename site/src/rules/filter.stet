@@ -123,8 +123,6 @@ pub data Bar { chart: Chart, group: Group, ledger: Ledger }
 pub fn bars(parcels: [Parcel], filter: Filter, cutoff: Grade) -> List<Bar> {
   claim every chart: Chart {
     result.filter(bar => bar.chart == chart).map(bar => bar.group) == chart.groups()
-  } by {
-    cases chart
   }
 
   claim every bar in result {
