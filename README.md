@@ -18,8 +18,10 @@ only been tried in Chromium.
   the plan and which came from digging off the line.
 - **Press a bar** for a level, a shift or an excavator to filter the whole page. Press it again to
   let it go.
-- **Pick a block** on the plan or in the table to see its pieces. The arrow keys move to the next.
-- **Replay** the fifteen days of digging, or drag to one of them.
+- **Pick a block** on the plan or in the table to see its pieces. The arrow keys move to the next,
+  and a zoomed plan follows.
+- **Replay** the fifteen days of digging, or drag to one of them. A finger that scrolls the page
+  from this slider or the cut-off's leaves its value as it was.
 - Further down are what moved the mill's grade, where every tonne went, and a table of misplaced
   pieces to download. The address keeps the filters, the cut-off and the day, so it can be shared.
 
@@ -37,12 +39,15 @@ Rock at or above the cut-off is ore, and the rest is waste.
 The brief left these open, so they're decisions:
 
 - A block has one grade throughout, and is dug whole, by one excavator in one shift.
-- Pieces weigh whole tonnes, so the tonnages on the page add up exactly. A sliver that rounds to
-  nothing is dropped, and its weight stays with the block's other pieces.
+- Pieces weigh whole tonnes, so the tonnages on the page add up exactly. Each is rounded up or down
+  so that the block's total is kept, and not always to the nearer tonne. So a sliver may count as
+  one tonne, or be dropped.
 - The plan's promise covers only the ground that's been dug, so that like is compared with like.
 - The planned lines were drawn for 0.80 g/t. Moving the cut-off judges them afresh, and doesn't
   redraw them.
 - Rock in the ground has no crew yet, so only the level filters it.
+- A crew is one excavator on one shift. The headline names the one that strayed most, unless just
+  one is chosen.
 - Each step in the mill's grade depends on the steps before it. Their total doesn't.
 
 ## The rules that it keeps
@@ -54,11 +59,11 @@ large for 64 bits, where the code panics.
 |-|-|-|
 | Every dug tonne goes to exactly one destination. | The mill's tonnes and gold are just those of the dug blocks' pieces inside the surveyed line, at any cut-off. The dump's are those of the pieces outside it, and together they're all that was dug. The plan's promise is the dug pieces inside the planned line. | totals.stet, ledger.stet |
 | Metal is conserved when blocks are split. | A block's pieces have all of its tonnes and gold, and no more. In the accounts, each piece appears once, with its own tonnes and destinations, and its block's level, grade and crew. | block.stet |
-| A piece weighs what its area does. | Each piece is within a tonne of its own share of the block's measured area, and only one that weighs under a tonne can be dropped. Its destinations go by which lines its shapes are found to be inside, and no two pieces have the same pair. Cutting, placing and measuring the shapes is only tested. | block.stet, rock.stet |
+| A piece weighs what its area does. | Each shape that a block is cut into is counted once, in the piece for its sides of the lines. Each piece is within a tonne of its own share of the block's measured area, and only one that weighs under a tonne can be dropped. Its destinations go by which lines its shapes are found to be inside, and no two pieces have the same pair. Cutting, placing and measuring the shapes is only tested. | block.stet, rock.stet |
 | Average richness is weighted by tonnage. | A total's grade is its gold over its tonnes, to the nearest 0.01 g/t, and no rock has no grade. | rock.stet, ledger.stet |
 | Rock that hasn't been dug is never lost. | A block is in the ground until the day that it's dug. Lost ore is just the dug ore outside the surveyed line, and unwanted waste just the dug waste inside it. | block.stet, totals.stet |
-| Blame goes to the right party. | A mistake is the plan's if the rock went where it was planned to, and the digging's if it didn't. The crew that's named has the largest share of its own rock off the line, and one is named whenever any strayed. | totals.stet, parcel.stet, finding.stet |
-| The explanation leaves nothing over. | Each step from a perfect feed to the real one accounts for all of its change in tonnes and gold. The flow's four ends have the accounts' own totals. | bridge.stet, ../drawing/ribbons.stet |
+| Blame goes to the right party. | A mistake is the plan's if the rock went where it was planned to, and the digging's if it didn't. The crew that's found has the largest share of its own rock off the line, and one is found whenever any strayed. Naming it in the headline is only tested. | totals.stet, parcel.stet, finding.stet |
+| The explanation leaves nothing over. | Each step from a perfect feed to the real one has just the rock of its own kinds, and that accounts for all of its change in tonnes and gold. The flow's four ends have the accounts' own totals. | bridge.stet, ../drawing/ribbons.stet |
 | A filter keeps just the chosen rock. | It keeps all the dug rock that matches every choice, all the rock in the ground on the chosen levels, and nothing else. | filter.stet |
 | A chart counts nothing twice. | A chart has one bar for each group, with just that group's rock. For each dug fate, its bars' tonnes and gold add up to the totals that the other two charts' choices leave. | filter.stet |
 | The table agrees with the summary. | Every row is a misplaced piece of a chosen block that had been dug. Under each of the four mistakes the rows add up to the summary's tonnes and gold, and so in all to the ore lost and the waste milled. | misplaced.stet |
@@ -81,6 +86,9 @@ one, panics and isn't weighed. These are only tested:
   the proved function. Page tests read back the figures, the labels, the shapes on the plan and the
   charts' shapes, and compare them with a plain model in site/src/reading.tests. That model starts
   from the same split blocks, which the strips check.
+- **Phones and keyboards:** that the picked block stays in sight at four widths, that a
+  scroll by a finger changes nothing, and that no figure needs a mouse. Touch is Chromium's
+  imitation of it, and no real phone or screen reader has been tried.
 
 ## The code
 
