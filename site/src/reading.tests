@@ -139,6 +139,31 @@ pub fn open_on_phone(address: Str) -> BrowserTab {
   tab
 }
 
+// How far the page has scrolled, in pixels.
+pub fn scrolled(tab: BrowserTab) -> F64 { -tab.bounding_box(css("html")).y }
+
+// The plan's zoom and position, as the box of its whole picture, measured from its frame's corner.
+pub fn plan_view(tab: BrowserTab) -> BoundingBox {
+  frame = tab.bounding_box(css(".zoomable-frame"))
+  picture = tab.bounding_box(css(".benches"))
+  BoundingBox {
+    x: (picture.x - frame.x).round_to(2),
+    y: (picture.y - frame.y).round_to(2),
+    width: picture.width.round_to(2),
+    height: picture.height.round_to(2),
+  }
+}
+
+// Checks that all of something is in a window of this height, and none is under the masthead.
+pub fn expect_in_window(tab: BrowserTab, target: Str, height: Int) {
+  box = tab.bounding_box(target)
+  masthead = tab.bounding_box(css(".masthead"))
+
+  // The page scrolls by whole pixels.
+  expect max(0.0, masthead.y + masthead.height) - 1.0 <= box.y
+  expect box.y + box.height <= F64(height) + 1.0
+}
+
 // Checks that all of the picked block is in the plan's frame, and none is under the close-up.
 pub fn expect_picked_in_sight(tab: BrowserTab) {
   frame = tab.bounding_box(css(".zoomable-frame"))
