@@ -20,6 +20,9 @@ only been tried in Chromium.
   let it go.
 - **Pick a block** on the plan or in the table to see its pieces. The arrow keys move to the next,
   and a zoomed plan follows.
+- **Close the close-up** by a key from inside it, and the focus goes back to the name or the level
+  that last opened it. If the table no longer shows that name, it goes to the block's level. The
+  plan doesn't move, so when it's zoomed, its frame names the level that has the focus.
 - **Replay** the fifteen days of digging, or drag to one of them. A finger that scrolls the page
   from this slider or the cut-off's leaves its value as it was.
 - Further down are what moved the mill's grade, where every tonne went, and a table of misplaced

@@ -54,6 +54,11 @@ html, body { background: var(--paper); }
   html { scroll-padding-top: 4rem; }
 }
 
+/* At these widths, the filters can give the masthead a second row. */
+@media (68rem <= width < 80rem) {
+  html:has(.choices button) { scroll-padding-top: 6rem; }
+}
+
 .masthead h1 { display: flex; align-items: center; gap: 0.5rem; margin: 0; font-size: 1.35rem; }
 .masthead h1 svg { color: var(--primary-text); }
 

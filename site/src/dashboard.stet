@@ -4,6 +4,7 @@ import ./drawing/curves { Cutoff }
 import ./made_up/mine { Day, Mine, last_day, page_seed }
 import ./rules/block { Place, parcels_of }
 import ./rules/filter { Filter }
+import ./rules/misplaced { Misplaced }
 
 pub table Colouring | label: Str {
   fate              | "Where it went"
@@ -17,6 +18,9 @@ pub var day: Day = address.read_choices().day
 pub var is_replaying = false
 pub var colouring = Colouring.fate
 pub var inspected: Place? = none
+
+// The table's row that last opened the close-up, or none if a level's picture did.
+pub var opening_row: Misplaced? = none
 
 // Counts the times that a block was picked, so that the plan finds it again if it's the same one.
 pub var picks = 0
@@ -32,8 +36,9 @@ pub fn choose(next: Filter) {
 }
 
 // The close-up takes the focus, so that its arrow keys work at once.
-pub fn inspect(place: Place) {
+pub fn inspect(place: Place, row: Misplaced? = none) {
   @inspected = place
+  @opening_row = row
   @picks += 1
   Window.focus("inspector")
 }

@@ -11,7 +11,7 @@ const margin = 3.0
 const width = F64(columns) * side + 2.0 * margin
 const height = F64(rows) * side + 2.0 * margin
 
-pub view BenchPlan(bench: Bench) {
+pub view BenchPlan(bench: Bench, on.focus, on.blur) {
   var pointed: Place? = none
   live middle = Place { level: bench.level, column: columns / 2, row: rows / 2 }
   live squares = squares_of(bench.blocks)
@@ -44,6 +44,8 @@ pub view BenchPlan(bench: Bench) {
       role="button"
       tabindex="0"
       aria-label="Pick a block on the {bench.level.label}"
+      on.focus={on.focus()}
+      on.blur={on.blur()}
       on.pointermove={@pointed = place_under(event)}
       on.pointerleave={@pointed = none}
       on.click={pick(place_under(event))}

@@ -4,11 +4,12 @@
   padding: 0.5rem 0.85rem 0.7rem;
   border: 1px solid var(--border);
   border-radius: 0.6rem;
-  outline: none;
   background: var(--popover);
   box-shadow: 0 8px 28px #0003;
   font-size: 0.8125rem;
 }
+
+.inspector:focus-visible { outline: 2px solid var(--ring); outline-offset: -2px; }
 
 header { display: flex; align-items: center; justify-content: space-between; }
 header small { margin: 0 0.5rem 0 auto; color: var(--muted-foreground); font-size: 0.72rem; }

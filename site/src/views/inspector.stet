@@ -5,6 +5,7 @@ import ../drawing/paths { path_of, squares_of }
 import ../made_up/mine { Bench }
 import ../rules/block { Block, side }
 import ../units
+import ./focus
 
 // How much of the ground around the block is shown, in metres.
 const surround = 1.2
@@ -12,12 +13,18 @@ const surround = 1.2
 pub view Inspector(block: Block, bench: Bench) {
   live dig = block.dig_by(dashboard.day)
 
+  // A button that's pressed by a key counts no clicks.
+  fn close(event: PointerEvent) {
+    if event.click_count == 0 { focus.leave_close_up() } else { dashboard.stop_inspecting() }
+  }
+
   <aside
     class="inspector"
     id="inspector"
     tabindex="-1"
     aria-label="Block {block.place.name()}"
     aria-live="polite"
+    on.keydown.escape={focus.leave_close_up()}
     on.keydown.left.prevent={dashboard.inspect_neighbour(-1, 0)}
     on.keydown.right.prevent={dashboard.inspect_neighbour(1, 0)}
     on.keydown.up.prevent={dashboard.inspect_neighbour(0, -1)}
@@ -26,7 +33,7 @@ pub view Inspector(block: Block, bench: Bench) {
     <header>
       <h3>"Block {block.place.name()}"</h3>
       <small class="wide-only">"Arrow keys move"</small>
-      <button class="icon small ghost" aria-label="Close" on.click={dashboard.stop_inspecting()}>
+      <button class="icon small ghost" aria-label="Close" on.click={close(event)}>
         <Icon name={icons.x}/>
       </button>
     </header>

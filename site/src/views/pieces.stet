@@ -54,7 +54,14 @@ pub view Pieces() {
 
 view Cell(piece: Misplaced, field: Str) {
   match field {
-    "block" => <button class="link" on.click={show_on_plan(piece.block)}>{piece.block}</button>
+    "block" => <button
+      class="link"
+      data-block={piece.block}
+      data-fate={piece.fate.name}
+      on.click={show_on_plan(piece)}
+    >
+      {piece.block}
+    </button>
     "fate" => <span class="fate">
       <i class="swatch fate-{piece.fate.name}"></i>{piece.fate.label}
     </span>
@@ -67,8 +74,8 @@ view Cell(piece: Misplaced, field: Str) {
   }
 }
 
-fn show_on_plan(name: Str) {
-  block = dashboard.blocks.first_where(it => it.place.name() == name) else return
+fn show_on_plan(piece: Misplaced) {
+  block = dashboard.blocks.first_where(it => it.place.name() == piece.block) else return
   Window.scroll_to("plan")
-  dashboard.inspect(block.place)
+  dashboard.inspect(block.place, row: piece)
 }

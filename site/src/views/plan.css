@@ -12,6 +12,18 @@
 .over { position: absolute; top: 1.5rem; left: 0; width: min(21.5rem, 50%); }
 .over.right { right: 0; left: auto; }
 
+.level-ring { display: none; position: absolute; inset: 0; border: 2px solid var(--ring); pointer-events: none; }
+.pit:has(.benches :global(:focus-visible)) .level-ring { display: block; }
+
+.focus-tag {
+  position: absolute;
+  padding: 0 0.5rem;
+  background: var(--foreground);
+  color: var(--card);
+  font-size: 0.8125rem;
+  font-weight: 600;
+}
+
 .legend {
   display: grid;
   grid-auto-flow: column;

@@ -39,6 +39,8 @@ pub view Plan() {
 view Pit(only_level: Level?) {
   var zoom = Zoom()
   var picked_x = 0.5
+  var focused: Level? = none
+  live is_zoomed = @zoom.scale > 1.0
   live benches = dashboard.mine.benches.filter(it => (only_level else it.level) == it.level)
 
   // The table and the arrow keys can pick a block that the zoom has left out of the frame.
@@ -51,12 +53,19 @@ view Pit(only_level: Level?) {
     @zoom = zoom_to_show(spot, @zoom)
   }
 
-  <div class="pit" style.--thinning={1.0 / @zoom.scale.sqrt()}>
+  <div class="pit" class.zoomed={@is_zoomed} style.--thinning={1.0 / @zoom.scale.sqrt()}>
     <Zoomable label="Plan of the pit" zoom={edit @zoom}>
       <div class="benches" class.single={only_level is not none}>
-        for bench in @benches key bench.level { <BenchPlan bench={bench}/> }
+        for bench in @benches key bench.level {
+          <BenchPlan bench={bench} on.focus={@focused = bench.level} on.blur={@focused = none}/>
+        }
       </div>
     </Zoomable>
+
+    // A zoomed level's own outline and caption may be out of the frame.
+    if @is_zoomed and @focused is some(level) {
+      <div class="level-ring" aria-hidden="true"><span class="focus-tag">{level.label}</span></div>
+    }
     if dashboard.inspected is some(place) and dashboard.mine.block_at(place) is some(block) {
       // The close-up keeps to the side of the frame that its block isn't on.
       <div class="over" class.right={@picked_x < @zoom.x}>
