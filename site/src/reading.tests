@@ -164,10 +164,14 @@ pub fn expect_in_window(tab: BrowserTab, target: Str, height: Int) {
   expect box.y + box.height <= F64(height) + 1.0
 }
 
-// Checks that all of the picked block is in the plan's frame, and none is under the close-up.
 pub fn expect_picked_in_sight(tab: BrowserTab) {
+  expect tab.count(css(".inspector")) == 1
+  expect_in_frame(tab, tab.bounding_box(css(".picked")))
+}
+
+// Checks that all of a block is in the plan's frame, and none is under the close-up.
+pub fn expect_in_frame(tab: BrowserTab, box: BoundingBox) {
   frame = tab.bounding_box(css(".zoomable-frame"))
-  box = tab.bounding_box(css(".picked"))
 
   // Edges that meet may be drawn a fraction of a pixel apart.
   block = BoundingBox {
@@ -179,7 +183,8 @@ pub fn expect_picked_in_sight(tab: BrowserTab) {
 
   expect frame.x <= block.x and block.x + block.width <= frame.x + frame.width
   expect frame.y <= block.y and block.y + block.height <= frame.y + frame.height
-  expect not block.overlaps(tab.bounding_box(css(".inspector")))
+  expect tab.count(css(".inspector")) == 0
+    or not block.overlaps(tab.bounding_box(css(".inspector")))
 }
 
 // All that the page says once the keyboard has unfolded what's folded, and opened the guide.

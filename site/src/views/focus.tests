@@ -1,5 +1,5 @@
-import test_tabs { BrowserTab, css, open_tab, wait }
-import ../reading { expect_in_window, open_on_phone, plan_view, scrolled }
+import test_tabs { BoundingBox, BrowserTab, css, open_tab, wait }
+import ../reading { expect_in_frame, expect_in_window, open_on_phone, plan_view, scrolled }
 
 with test_tabs
 
@@ -156,4 +156,30 @@ test "a bar or an Escape that closes the close-up from outside it leaves the foc
   wait(1s)
   expect tab.count(css(".inspector")) == 0 and tab.is_focused("420 level")
   expect_in_window(tab, "420 level", 800)
+}
+
+// A block's box on the screen, worked out from its level's picture, which is 136 by 86 metres.
+fn box_of_n9(tab: BrowserTab, level: Str) -> BoundingBox {
+  picture = tab.bounding_box("Pick a block on the {level} level")
+  metre = picture.width / 136.0
+  BoundingBox {
+    x: picture.x + 68.0 * metre,
+    y: picture.y + 43.0 * metre,
+    width: 5.0 * metre,
+    height: 5.0 * metre,
+  }
+}
+
+test "Tab pans a zoomed plan to each level in turn, and doesn't scroll the page" {
+  tab = open_tab("/")
+  tab.resize(1440, 900)
+  for _ in 0..3 { tab.click("Zoom in") }
+  tab.focus("Plan of the pit")
+  zoomed_width = plan_view(tab).width
+  for level in ["420", "410", "400", "390"] {
+    tab.press("tab")
+    expect tab.is_focused("Pick a block on the {level} level")
+    expect_in_frame(tab, box_of_n9(tab, level))
+    expect plan_view(tab).width.is_near(zoomed_width, 0.1) and scrolled(tab) == 0.0
+  }
 }
