@@ -38,6 +38,11 @@ test "closing the close-up goes to the block's level, once the table has turned 
 
 const level_400 = "Pick a block on the 400 level"
 
+// Where the page puts what it has scrolled up to. On a wide page, that's below the masthead.
+fn top_of_view(width: Int) -> F64 {
+  if width < 1088 { 0.0 } else { 64.0 }
+}
+
 test "any key that closes the close-up goes back to its opener, and moves no more than it must" {
   set_time_limit(120s)
   (width, height) = each((390, 800), (1440, 900))
@@ -65,7 +70,7 @@ test "any key that closes the close-up goes back to its opener, and moves no mor
       box = tab.bounding_box(shown)
       expect scrolled(tab) == scroll_before
         or (box.y + box.height).is_near(F64(height), 1.0)
-        or box.y.is_near(if width == 390 { 0.0 } else { 64.0 }, 1.0)
+        or box.y.is_near(top_of_view(width), 1.0)
     }
   }
 }
@@ -182,4 +187,66 @@ test "Tab pans a zoomed plan to each level in turn, and doesn't scroll the page"
     expect_in_frame(tab, box_of_n9(tab, level))
     expect plan_view(tab).width.is_near(zoomed_width, 0.1) and scrolled(tab) == 0.0
   }
+}
+
+test "Tab either way shows the block that Enter would pick, at any width and zoom, close-up or not" {
+  set_time_limit(120s)
+  (width, height) = each((390, 800), (1300, 700))
+  (only, zooms) = each(("all", 0), ("all", 1), ("all", 3), ("400", 3))
+  levels: List<Text> = if only == "all" { ["420", "410", "400", "390"] } else { [only] }
+  tab = open_tab("/?level={only}")
+  tab.resize(width, height)
+  for _ in 0..zooms { tab.click("Zoom in") }
+  if zooms > 0 { tab.click("400-E9") }
+  zoomed_width = plan_view(tab).width
+
+  for (start, key, order) in [
+    ("Plan of the pit", "tab", levels),
+    ("Zoom in", "shift+tab", levels.reversed()),
+  ] {
+    tab.focus(start)
+
+    // The frame starts out of sight, so the first press has to scroll, and no other may.
+    tab.scroll_by(css(".legend"), 0.0, 5000.0)
+    expect tab.bounding_box(css(".zoomable-frame")).y < 0.0
+    for level in order {
+      tab.press(key)
+      expect tab.is_focused("Pick a block on the {level} level")
+      expect_in_frame(tab, box_of_n9(tab, level))
+      expect plan_view(tab).width.is_near(zoomed_width, 0.1)
+      expect tab.bounding_box(css(".zoomable-frame")).y.is_near(top_of_view(width), 1.0)
+    }
+  }
+
+  tab.press("enter")
+  expect tab.texts(css(".inspector h3")) == ["Block {levels[0]}-N9"]
+}
+
+test "in a window that's lower than the plan, Tab still shows each level's block" {
+  tab = open_tab("/")
+  tab.resize(844, 390)
+  for _ in 0..each(0, 2) { tab.click("Zoom in") }
+  tab.focus("Plan of the pit")
+  for level in ["420", "410", "400", "390"] {
+    tab.press("tab")
+    block = box_of_n9(tab, level)
+    expect 0.0 <= block.y and block.y + block.height <= 390.0
+  }
+}
+
+test "a click on a level doesn't pan, even just after a Tab" {
+  tab = open_tab("/")
+  tab.resize(1440, 900)
+  tab.click("Zoom in")
+  tab.press_in("Show all", "tab")
+
+  // The frame shows this corner of the level, which is outside the pit and has no block to pick.
+  tab.point_at(level_400, 128.0, 2.0)
+  (view_before, scroll_before) = (plan_view(tab), scrolled(tab))
+  tab.pointer_down()
+  tab.pointer_up()
+  wait(1s)
+  expect tab.is_focused(level_400) and plan_view(tab) == view_before
+  expect scrolled(tab) == scroll_before
+  expect not tab.is_visible(css(".focus-tag"))
 }
