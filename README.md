@@ -20,6 +20,7 @@ only been tried in Chromium.
   let it go.
 - **Pick a block** on the plan or in the table to see its pieces. The arrow keys move to the next,
   and a zoomed plan follows.
+- **Tab to a level,** and the block that Enter would pick is outlined. A zoomed plan pans to it.
 - **Close the close-up** by a key from inside it, and the focus goes back to the name or the level
   that last opened it. If the table no longer shows that name, it goes to the block's level. The
   plan doesn't move, so when it's zoomed, its frame names the level that has the focus.

@@ -23,6 +23,10 @@ figcaption small { display: block; width: fit-content; background: var(--card); 
 .pointed, .picked { fill: none; stroke: var(--foreground); stroke-linejoin: round; }
 .pointed { stroke-width: var(--line); }
 .picked { stroke-width: calc(2.5 * var(--line)); }
+
+/* This marks the block that Enter would pick. */
+.entry { fill: none; stroke: var(--foreground); stroke-width: calc(1.5 * var(--line)); visibility: hidden; }
+.bench svg:focus-visible .entry { visibility: visible; }
 .bench svg:focus-visible { outline-offset: -2px; }
 .bench svg:focus:not(:focus-visible) { outline: none; }
 

@@ -63,6 +63,7 @@ pub view BenchPlan(bench: Bench, on.focus, on.blur) {
       <path class="rock fate-not_dug" d={squares_of(@undug)}/>
       <path class="grid" d={@squares}/>
       <path class="planned" d={path_of(bench.lines.planned)}/>
+      <path class="entry" d={path_of([@middle.square()])}/>
       if @pointed is some(place) { <path class="pointed" d={path_of([place.square()])}/> }
       if dashboard.inspected is some(place) and place.level == bench.level {
         <path class="picked" d={path_of([place.square()])}/>

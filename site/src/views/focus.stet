@@ -1,4 +1,4 @@
-// Where the keyboard's focus goes when the close-up closes, and how it's kept in sight.
+// Where the keyboard's focus goes in and around the plan, and how it's kept in sight.
 import browser
 import ../dashboard
 import ../rules/parcel { Level }
@@ -14,9 +14,33 @@ pub action leave_close_up() {
 
   // In a narrow window, the rest of the page moves up into the close-up's room.
   await next_draw()
+  scroll_to_show(opener)
+}
 
-  // A zoomed level is larger than the plan's frame, so the frame stands for it.
-  (opener.closest(".zoomed .zoomable-frame") else opener).scroll_into_view(block: :nearest)
+// If this key is a Tab that leads to a level, gives that level the focus and returns true. Left to
+// itself, the browser would scroll to where a zoomed level would be if no frame cut it off.
+pub fn tab_to_level(event: KeyEvent) -> Bool {
+  if event.key != "Tab" or event.ctrl or event.alt or event.meta { return false }
+  level = next_stop(if event.shift { -1 } else { 1 }) else return false
+  if not level.matches(".bench svg") { return false }
+
+  event.prevent_default()
+  level.focus(prevent_scroll: true)
+  level.closest(".zoomable-frame")?.scroll_into_view(block: :nearest)
+
+  // A low window may not have room for all of the frame.
+  scroll_to_show(level)
+  true
+}
+
+fn next_stop(step: Int) -> Element? {
+  stops = document.query_selector_all(".pit :is([tabindex='0'], button:enabled)")
+  stops.get(try stops.find_where(it => it.matches(":focus")) + step)
+}
+
+// A zoomed level is larger than the plan's frame, so the frame stands for it.
+fn scroll_to_show(focused: Element) {
+  (focused.closest(".zoomed .zoomable-frame") else focused).scroll_into_view(block: :nearest)
 }
 
 // The name in the table that opened the close-up, if it's still on show. A block can have several

@@ -7,6 +7,7 @@ import ../rules/geometry { Point }
 import ../rules/parcel { Fate, Level, mistakes }
 import ../units
 import ./bench { BenchPlan, Hatch }
+import ./focus
 import ./inspector { Inspector }
 
 pub view Plan() {
@@ -40,6 +41,9 @@ view Pit(only_level: Level?) {
   var zoom = Zoom()
   var picked_x = 0.5
   var focused: Level? = none
+
+  // Where the block that Enter would pick is, while a zoomed plan is showing it after a Tab.
+  var entry_x: F64? = none
   live is_zoomed = @zoom.scale > 1.0
   live benches = dashboard.mine.benches.filter(it => (only_level else it.level) == it.level)
 
@@ -48,16 +52,37 @@ view Pit(only_level: Level?) {
     restart on dashboard.inspected, dashboard.picks
 
     await next_draw()
-    spot = picked_spot() else return
+    spot = spot_of(".picked") else return
     @picked_x = spot.middle.x
     @zoom = zoom_to_show(spot, @zoom)
   }
 
-  <div class="pit" class.zoomed={@is_zoomed} style.--thinning={1.0 / @zoom.scale.sqrt()}>
+  action pan_to_entry() {
+    restart if running
+
+    if not @is_zoomed { return }
+
+    // The level that had the focus has yet to hear that it lost it.
+    await next_draw()
+    spot = spot_of(".bench :focus .entry") else return
+    @entry_x = spot.middle.x
+    @zoom = zoom_to_show(spot, Zoom(@zoom.scale, spot.middle.x, spot.middle.y))
+  }
+
+  <div
+    class="pit"
+    class.zoomed={@is_zoomed}
+    style.--thinning={1.0 / @zoom.scale.sqrt()}
+    on.keydown={if focus.tab_to_level(event) { pan_to_entry() }}
+  >
     <Zoomable label="Plan of the pit" zoom={edit @zoom}>
       <div class="benches" class.single={only_level is not none}>
         for bench in @benches key bench.level {
-          <BenchPlan bench={bench} on.focus={@focused = bench.level} on.blur={@focused = none}/>
+          <BenchPlan
+            bench={bench}
+            on.focus={@focused = bench.level}
+            on.blur={(@focused, @entry_x) = (none, none)}
+          />
         }
       </div>
     </Zoomable>
@@ -67,8 +92,8 @@ view Pit(only_level: Level?) {
       <div class="level-ring" aria-hidden="true"><span class="focus-tag">{level.label}</span></div>
     }
     if dashboard.inspected is some(place) and dashboard.mine.block_at(place) is some(block) {
-      // The close-up keeps to the side of the frame that its block isn't on.
-      <div class="over" class.right={@picked_x < @zoom.x}>
+      // The close-up keeps to the side of the frame that its block, or the focus, isn't on.
+      <div class="over" class.right={(@entry_x else @picked_x) < @zoom.x}>
         <Inspector block={block} bench={dashboard.mine.bench(place.level)}/>
       </div>
     }
@@ -79,8 +104,8 @@ view Pit(only_level: Level?) {
 data Spot { middle: Point, half_width: F64, half_height: F64 }
 
 // This is measured, since the style sheet decides how much room the captions and buttons take.
-fn picked_spot() -> Spot? {
-  block = try page.rect(".picked")
+fn spot_of(selector: Str) -> Spot? {
+  block = try page.rect(selector)
   picture = try page.rect(".benches")
   half_width = block.width / 2.0 / picture.width
   half_height = block.height / 2.0 / picture.height
