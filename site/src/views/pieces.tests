@@ -1,5 +1,5 @@
 import csv
-import test_tabs { css, open_tab, wait }
+import test_tabs { BrowserTab, css, open_tab, wait }
 import ../reading { Entry, dug_entries, expect_picked_in_sight, number, weight }
 import ../rules/parcel { Fate, Shift, mistakes }
 
@@ -159,4 +159,45 @@ test "each heading sorts both ways, and the pages and the download have every ro
 
   rising = orders[0].sorted()
   expect orders.has(rising) and orders.has(rising.reversed())
+}
+
+fn open_at_page_four() -> BrowserTab {
+  tab = open_tab("/")
+  tab.click("Page 4")
+  expect tab.is_visible("31–40 of 389")
+  tab
+}
+
+// The first row's block, tonnes and gold.
+fn first_row(tab: BrowserTab) -> List<Text> {
+  row = tab.texts(css(".pieces tbody td"))
+  [row[0], row[2], row[4]]
+}
+
+test "a filter that's pressed on page 4 shows its heaviest piece" {
+  tab = open_at_page_four()
+  tab.click("Mole")
+  expect tab.is_visible("1–10 of 126") and first_row(tab) == ["420-F10", "628", "427.04"]
+}
+
+test "a filter that's pressed on page 4 keeps the table's sorting" {
+  tab = open_tab("/")
+  for _ in 0..2 { tab.click(css(".pieces th button", showing: "Gold (g)")) }
+  tab.click("Page 4")
+  tab.click("Mole")
+  expect tab.is_visible("1–10 of 126") and first_row(tab) == ["410-J6", "551", "898.13"]
+}
+
+test "a new cut-off or day goes back from page 4 to page 1" {
+  (slider, value, rows) =
+    each(("Cut-off", "100", "1–10 of 418"), ("Survey day", "10", "1–10 of 280"))
+  tab = open_at_page_four()
+  tab.type(slider, value)
+  expect tab.is_visible(rows)
+}
+
+test "picking a block on page 4 stays there" {
+  tab = open_at_page_four()
+  tab.click("420-F9")
+  expect tab.is_visible("31–40 of 389")
 }
