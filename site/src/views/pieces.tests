@@ -1,6 +1,6 @@
 import csv
 import test_tabs { BrowserTab, css, open_tab, wait }
-import ../reading { Entry, dug_entries, expect_picked_in_sight, number, weight }
+import ../reading { Entry, dug_entries, expect_picked_in_sight, number, open_on_phone, weight }
 import ../rules/parcel { Fate, Shift, mistakes }
 
 with test_tabs
@@ -200,4 +200,78 @@ test "picking a block on page 4 stays there" {
   tab = open_at_page_four()
   tab.click("420-F9")
   expect tab.is_visible("31–40 of 389")
+}
+
+// Which rows the table shows, without their total.
+fn rows_on_show(tab: BrowserTab) -> Text {
+  line = tab.screen().lines().first_where(it => it.contains("–") and it.contains(" of "))
+  (line else panic("the table doesn't say which rows it shows")).cut(' ').0
+}
+
+test "every control that changes the rock goes back to the first rows, and no other does" {
+  set_time_limit(120s)
+  tab = open_tab("/")
+  tab.type("Rows per page", "25")
+  tab.click(css(".pieces th button", showing: "Gold (g)"))
+  sorted_by = tab.texts(css(".pieces th[aria-sort=ascending]"))
+  expect sorted_by.size == 1
+
+  // A step with no key is a click. A change counts even if it undoes the one before.
+  for (control, key, is_change) in [
+    ("420 level", "", true),
+    ("420 level", "", true),
+    ("Night shift", "", true),
+    ("Stop filtering by Night shift", "", true),
+    ("Wombat on night shift", "", true),
+    ("Clear filters", "", true),
+    ("Mole", "", true),
+    ("Cut-off", "right", true),
+    ("Use the plan's 0.80", "", true),
+    ("Survey day", "left", true),
+    ("Survey day", "right", true),
+    ("How rich it is", "", false),
+    ("Zoom in", "", false),
+    ("Pick a block on the 400 level", "enter", false),
+    ("Close", "enter", false),
+    ("Download CSV", "", false),
+  ] {
+    tab.click("Page 2")
+    expect rows_on_show(tab).starts_with("26–")
+    if key.is_empty() { tab.click(control) } else { tab.press_in(control, key) }
+    wait(1s)
+    expect rows_on_show(tab) == if is_change { "1–25" } else { "26–50" }
+    expect tab.texts(css(".pieces th[aria-sort=ascending]")) == sorted_by
+  }
+}
+
+test "each day of a replay goes back to the first rows, and a pause doesn't" {
+  tab = open_tab("/?day=10")
+  tab.click("Page 4")
+  tab.click("Play")
+  expect rows_on_show(tab) == "31–40"
+  wait(600ms)
+  expect rows_on_show(tab) == "1–10"
+  tab.click("Page 4")
+  tab.click("Pause")
+  wait(1s)
+  expect rows_on_show(tab) == "31–40"
+}
+
+test "a finger that scrolls from a slider keeps the table's rows, and one that sets it doesn't" {
+  slider = each("Cut-off", "Survey day")
+  tab = open_on_phone("/")
+  tab.click("Page 2")
+  tab.focus(slider)
+  box = tab.bounding_box(slider)
+  (x, y) = (box.width * 0.75, box.height / 2.0)
+  tab.finger_down(slider, x, y)
+  tab.finger_move(slider, x, y - 60.0)
+  tab.finger_up()
+  wait(1s)
+  expect rows_on_show(tab) == "11–20"
+
+  tab.focus(slider)
+  tab.finger_down(slider, x, y)
+  tab.finger_up()
+  expect rows_on_show(tab) == "1–10"
 }
