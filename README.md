@@ -25,9 +25,11 @@ only been tried in Chromium.
   that last opened it. If the table no longer shows that name, it goes to the block's level. The
   plan doesn't move, so when it's zoomed, its frame names the level that has the focus.
 - **Replay** the fifteen days of digging, or drag to one of them. A finger that scrolls the page
-  from this slider or the cut-off's leaves its value as it was.
+  from this slider or the cut-off's leaves its value, and the table's page, as they were.
 - Further down are what moved the mill's grade, where every tonne went, and a table of misplaced
   pieces to download. The address keeps the filters, the cut-off and the day, so it can be shared.
+- Any change of a filter, the cut-off or the day puts the table back on page 1, with the same
+  sorting and rows per page.
 
 ## What counts as what
 

@@ -1,4 +1,5 @@
 // What the person has chosen, and the figures that follow from it.
+import extra/data_table { Query }
 import ./address
 import ./drawing/curves { Cutoff }
 import ./made_up/mine { Day, Mine, last_day, page_seed }
@@ -17,6 +18,9 @@ pub var cutoff: Cutoff = address.read_choices().cutoff
 pub var day: Day = address.read_choices().day
 pub var is_replaying = false
 pub var colouring = Colouring.fate
+
+// The table's order and page. Each change of the filter, the cut-off or the day goes back to page 1.
+pub var table_query = Query { page_size: 10 }
 pub var inspected: Place? = none
 
 // The table's row that last opened the close-up, or none if a level's picture did.
@@ -32,6 +36,7 @@ pub live accounts = @filter.accounts(@parcels, @cutoff)
 
 pub fn choose(next: Filter) {
   @filter = next
+  turn_to_page(1)
   if next.level is some(level) and @inspected?.level != level { @inspected = none }
 }
 
@@ -52,16 +57,27 @@ pub fn inspect_neighbour(east: Int, south: Int) {
 }
 
 pub fn colour_by(next: Colouring) { @colouring = next }
-pub fn set_cutoff(next: Cutoff) { @cutoff = next }
+pub fn set_table_query(next: Query) { @table_query = next }
+pub fn turn_to_page(page: Int) { @table_query = @table_query.with_page(page) }
+
+pub fn set_cutoff(next: Cutoff) {
+  @cutoff = next
+  turn_to_page(1)
+}
 
 pub fn set_day(next: Day) {
   @is_replaying = false
+  show_day(next)
+}
+
+fn show_day(next: Day) {
   @day = next
+  turn_to_page(1)
 }
 
 pub fn toggle_replay() {
   @is_replaying = not @is_replaying
-  if @is_replaying and @day == last_day { @day = 0 }
+  if @is_replaying and @day == last_day { show_day(0) }
 }
 
 task replay {
@@ -69,7 +85,7 @@ task replay {
 
   while @day < last_day {
     await sleep(500ms)
-    @day = min(@day + 1, last_day)
+    show_day(min(@day + 1, last_day))
   }
 
   @is_replaying = false

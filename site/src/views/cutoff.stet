@@ -15,7 +15,8 @@ const bottom = 20.0
 
 pub view CutoffChart() {
   // A slider moves as soon as a finger lands, so it's put back if the finger goes on to scroll.
-  var before_touch = dashboard.cutoff
+  // So is the table's page.
+  var before_touch = (dashboard.cutoff, dashboard.table_query.page)
   live curves = Curves(dashboard.chosen_parcels)
 
   <section class="panel cutoff" aria-label="Cut-off chart">
@@ -57,8 +58,11 @@ pub view CutoffChart() {
         max={most_cutoff}
         value={dashboard.cutoff}
         on.input={dashboard.set_cutoff(value)}
-        on.pointerdown={@before_touch = dashboard.cutoff}
-        on.pointercancel={dashboard.set_cutoff(@before_touch)}
+        on.pointerdown={@before_touch = (dashboard.cutoff, dashboard.table_query.page)}
+        on.pointercancel={
+          dashboard.set_cutoff(@before_touch.0)
+          dashboard.turn_to_page(@before_touch.1)
+        }
       />
     </div>
     <p class="blame" role="status">{blame(dashboard.accounts)}</p>

@@ -1,7 +1,7 @@
 // A table of every piece of rock that went to the wrong place.
 import browser
 import icons { Icon }
-import extra/data_table { Query }
+import extra/data_table
 import ../dashboard
 import ../rules/misplaced { Misplaced, headings, misplaced_pieces, spreadsheet }
 import ../units
@@ -11,7 +11,6 @@ const column_fields: List<Text> = [
 ]
 
 pub view Pieces() {
-  var query = Query { page_size: 10 }
   live pieces =
     misplaced_pieces(dashboard.blocks, dashboard.filter, dashboard.day, dashboard.cutoff)
   live columns =
@@ -20,9 +19,9 @@ pub view Pieces() {
     @pieces,
     piece => piece.id(),
     @columns,
-    @query,
+    dashboard.table_query,
     default_sort: "-tonnes",
-    on.query: @query = value,
+    on.query: dashboard.set_table_query(value),
   )
 
   fn download() {

@@ -5,7 +5,8 @@ import ../made_up/mine { last_day }
 
 pub view Timeline() {
   // A slider moves as soon as a finger lands, so it's put back if the finger goes on to scroll.
-  var before_touch = dashboard.day
+  // So is the table's page.
+  var before_touch = (dashboard.day, dashboard.table_query.page)
   live caption = if dashboard.day == 0 { "Before digging" } else { "End of day {dashboard.day}" }
 
   <div class="timeline">
@@ -24,8 +25,11 @@ pub view Timeline() {
       max={last_day}
       value={dashboard.day}
       on.input={dashboard.set_day(value)}
-      on.pointerdown={@before_touch = dashboard.day}
-      on.pointercancel={dashboard.set_day(@before_touch)}
+      on.pointerdown={@before_touch = (dashboard.day, dashboard.table_query.page)}
+      on.pointercancel={
+        dashboard.set_day(@before_touch.0)
+        dashboard.turn_to_page(@before_touch.1)
+      }
     />
     <span class="day">{@caption}</span>
   </div>
