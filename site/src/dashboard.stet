@@ -19,7 +19,8 @@ pub var day: Day = address.read_choices().day
 pub var is_replaying = false
 pub var colouring = Colouring.fate
 
-// The table's order and page. Each change of the filter, the cut-off or the day goes back to page 1.
+// The table's order and page. Each change of the filter, the cut-off or the day goes back to
+// page 1.
 pub var table_query = Query { page_size: 10 }
 pub var inspected: Place? = none
 

@@ -69,3 +69,8 @@ test "the tonnes of ore milled can be read without a mouse" {
   expected = tonnes_text(with_fate(dug_entries(), 80, "ore_milled"))
   expect text_by_keyboard(tab).contains("Ore milled: {expected}")
 }
+
+test "dug gold is in grams if there's under a kilogram of it" {
+  tab = open_tab("/?shift=day&excavator=mole&day=2")
+  expect tab.is_visible("5,299 t dug, with 853.12 g of gold in it.")
+}

@@ -29,7 +29,7 @@ test "if rock reached the mill when none was planned for it, the headline makes 
   tab = open_tab("/?excavator=mole&shift=day&day=2")
   expect headline(tab) == ["The mill got 0.33 g/t.", "None of this rock was planned for it."]
   expect cards(tab)
-    == ["0 t 0.00 kg of gold", "0 t", "0 t", "17 t 100.0% of its feed", "0 t", "17 t"]
+    == ["0 t 0.00 g of gold", "0 t", "0 t", "17 t 100.0% of its feed", "0 t", "17 t"]
 }
 
 test "if planned rock never reached the mill, the headline gives the promise and names the crew" {
@@ -45,7 +45,7 @@ test "if planned rock never reached the mill, the headline gives the promise and
       + "The excavator Mole on night shift strayed most, with 1.6% of its rock off the line.",
   ]
   expect headline(tab) == nothing_came
-  expect cards(tab) == ["0 t 0.00 kg of gold", "0 t", "0 t", "0 t", "0 t", "0 t"]
+  expect cards(tab) == ["0 t 0.00 g of gold", "0 t", "0 t", "0 t", "0 t", "0 t"]
   expect tab.texts(css(".stage-planned .tonnes, .stage-planned .grade")) == ["95 t", "0.72 g/t"]
 
   // At the lowest cut-off most of that rock is ore, and the digging lost it.
@@ -157,4 +157,14 @@ test "whatever is chosen, the headline gives each grade that there is, and names
     expect tab.has_text(css(".headline p"), "strayed most")
       == (story.has_strayed and not story.is_one_crew)
   }
+}
+
+test "lost gold is in grams under a kilogram, and in kilograms from there up" {
+  (address, card) = each(
+    ("/?level=400&excavator=wombat&cutoff=105", "3 t 3.18 g of gold"),
+    ("/?level=400&excavator=mole&cutoff=95", "862 t 1.00 kg of gold"),
+    ("/", "19,681 t 23.44 kg of gold"),
+    ("/?shift=day&excavator=mole&day=2", "0 t 0.00 g of gold"),
+  )
+  expect cards(open_tab(address))[0] == card
 }
