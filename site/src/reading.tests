@@ -107,6 +107,11 @@ pub fn grams(all: [Entry]) -> F64 { F64(all.sum(entry => entry.tonnes * entry.gr
 pub fn mean_grade(all: [Entry]) -> F64 { (grams(all) / F64(weight(all))).round_to(2) }
 pub fn grade_text(all: [Entry]) -> Text { "{mean_grade(all).to_fixed(2)} g/t" }
 
+pub fn gold_text(all: [Entry]) -> Text {
+  amount = grams(all)
+  if amount < 1000.0 { "{amount.to_fixed(2)} g" } else { "{(amount / 1000.0).to_fixed(2)} kg" }
+}
+
 pub fn percent_text(part: [Entry], whole: [Entry]) -> Text {
   "{(100.0 * F64(weight(part)) / F64(weight(whole))).to_fixed(1)}%"
 }
@@ -123,10 +128,8 @@ pub fn expect_summary(tab: BrowserTab, dug: [Entry], cutoff: Int) {
   lost = dug.filter(it => it.grade >= cutoff and not it.is_milled)
   unwanted = milled.filter(it => it.grade < cutoff)
   expect tab.texts(css(".mistake .total b")) == [tonnes_text(lost), tonnes_text(unwanted)]
-  expect tab.texts(css(".mistake .total span")) == [
-    "{(grams(lost) / 1000.0).to_fixed(2)} kg of gold",
-    "{percent_text(unwanted, milled)} of its feed",
-  ]
+  expect tab.texts(css(".mistake .total span"))
+    == ["{gold_text(lost)} of gold", "{percent_text(unwanted, milled)} of its feed"]
   expect tab.texts(css(".mistake li b"))
     == mistakes.map(fate => tonnes_text(with_fate(dug, cutoff, fate)))
 }

@@ -14,7 +14,17 @@ pub fn grade(value: Grade?) -> Text {
 }
 
 pub fn grams(gold: Gold) -> Text { "{hundredths(gold)} g" }
-pub fn kilograms(gold: Gold) -> Text { "{hundredths((gold + 500) / 1000)} kg" }
+
+pub fn kilograms(gold: Gold) -> Text {
+  // Under 1,000 g it's written exactly, in grams, and from there up it's in kilograms.
+  claim if gold < 100_000 { result == "{gold / 100}.{(gold % 100).zero_pad(2)} g" }
+  claim result.ends_with(" kg") == (gold >= 100_000)
+
+  // Gold that's there is never written as zero.
+  claim (result == "0.00 g" or result == "0.00 kg") == (gold == 0)
+
+  "{hundredths((gold + 500) / 1000)} kg"
+}
 
 pub fn percent(part: Int, whole: Int) -> Text {
   if whole == 0 { "–" } else { "{(100.0 * F64(part) / F64(whole)).to_fixed(1)}%" }

@@ -74,3 +74,8 @@ test "every block's pieces weigh what lies on their own sides of its level's lin
     }
   }
 }
+
+// A blend is no poorer than its poorest part, so no grade on the page rounds to 0.00 g/t.
+test "every block has some gold" {
+  expect Mine(page_seed).blocks().all(block => block.grade > 0)
+}

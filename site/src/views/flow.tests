@@ -1,7 +1,7 @@
 import test_tabs { BrowserTab, css, open_tab }
 import ../reading {
-  Entry, dug_entries, entries, grade_text, grams, never_dug, number, text_by_keyboard, tonnes_text,
-  weight, with_fate,
+  Entry, dug_entries, entries, gold_text, grade_text, never_dug, number, text_by_keyboard,
+  tonnes_text, weight, with_fate,
 }
 
 with test_tabs
@@ -21,8 +21,7 @@ test "ore and waste add up to what was dug, and so do the mill and the dump" {
   expect_end(tab, "waste", dug.filter(it => it.grade < 60))
   expect_end(tab, "mill", dug.filter(it => it.is_milled))
   expect_end(tab, "dump", dug.filter(it => not it.is_milled))
-  gold = (grams(dug) / 1000.0).to_fixed(2)
-  expect tab.is_visible("{tonnes_text(dug)} dug, with {gold} kg of gold in it.")
+  expect tab.is_visible("{tonnes_text(dug)} dug, with {gold_text(dug)} of gold in it.")
 }
 
 test "the flow follows the filters and the day, and is drawn even if nothing was milled" {
