@@ -48,6 +48,8 @@ The brief left these open, so they're decisions:
 - Pieces weigh whole tonnes, so the tonnages on the page add up exactly. Each is rounded up or down
   so that the block's total is kept, and not always to the nearer tonne. So a sliver may count as
   one tonne, or be dropped.
+- The summary and the flow give gold in grams under 1,000 g, and in kilograms from there up. The
+  table, the close-up and the download always give grams.
 - The plan's promise covers only the ground that's been dug, so that like is compared with like.
 - The planned lines were drawn for 0.80 g/t. Moving the cut-off judges them afresh, and doesn't
   redraw them.
@@ -74,6 +76,7 @@ large for 64 bits, where the code panics.
 | A chart counts nothing twice. | A chart has one bar for each group, with just that group's rock. For each dug fate, its bars' tonnes and gold add up to the totals that the other two charts' choices leave. | filter.stet |
 | The table agrees with the summary. | Every row is a misplaced piece of a chosen block that had been dug. Under each of the four mistakes the rows add up to the summary's tonnes and gold, and so in all to the ore lost and the waste milled. | misplaced.stet |
 | The download has the table's numbers. | The file has the headings and one line for each row that it's given, and every number reads back exactly. | misplaced.stet |
+| Gold that's there is never shown as zero. | A total of gold is written as zero only if it is zero. Under 1,000 g it's written exactly, in grams, and from there up in kilograms. The rounding of kilograms, and that the summary and the flow write their gold this way, are only tested. | ../units.stet |
 
 The proofs start from the shapes that a block was cut into, and stop at the figures that the views
 are given. One thing is checked as the page runs: a block whose shapes have no area, or no finite

@@ -15,15 +15,15 @@ pub fn grade(value: Grade?) -> Text {
 
 pub fn grams(gold: Gold) -> Text { "{hundredths(gold)} g" }
 
-pub fn kilograms(gold: Gold) -> Text {
+pub fn gold(amount: Gold) -> Text {
   // Under 1,000 g it's written exactly, in grams, and from there up it's in kilograms.
-  claim if gold < 100_000 { result == "{gold / 100}.{(gold % 100).zero_pad(2)} g" }
-  claim result.ends_with(" kg") == (gold >= 100_000)
+  claim if amount < 100_000 { result == "{amount / 100}.{(amount % 100).zero_pad(2)} g" }
+  claim result.ends_with(" kg") == (amount >= 100_000)
 
   // Gold that's there is never written as zero.
-  claim (result == "0.00 g" or result == "0.00 kg") == (gold == 0)
+  claim (result == "0.00 g" or result == "0.00 kg") == (amount == 0)
 
-  "{hundredths((gold + 500) / 1000)} kg"
+  if amount < 100_000 { grams(amount) } else { "{hundredths((amount + 500) / 1000)} kg" }
 }
 
 pub fn percent(part: Int, whole: Int) -> Text {
@@ -32,5 +32,6 @@ pub fn percent(part: Int, whole: Int) -> Text {
 
 expect tonnes(12_345) == "12,345 t"
 expect grade(5) == "0.05 g/t" and grade(0) == "0.00 g/t" and grade(none) == "–"
-expect kilograms(1_234_499) == "12.34 kg" and kilograms(1_234_500) == "12.35 kg"
+expect gold(1) == "0.01 g" and gold(99_999) == "999.99 g" and gold(100_000) == "1.00 kg"
+expect gold(1_234_499) == "12.34 kg" and gold(1_234_500) == "12.35 kg"
 expect percent(1, 3) == "33.3%" and percent(0, 0) == "–"

@@ -21,7 +21,7 @@ pub view Flow() {
       <hgroup>
         <h2>"Where every tonne went"</h2>
         <p>
-          "{units.tonnes(@accounts.dug().tonnes)} dug, with {units.kilograms(@accounts.dug().gold)} of gold in it."
+          "{units.tonnes(@accounts.dug().tonnes)} dug, with {units.gold(@accounts.dug().gold)} of gold in it."
         </p>
       </hgroup>
     </header>

@@ -14,7 +14,7 @@ pub view Summary() {
     <Headline received={@accounts.milled().grade()} planned={@accounts.planned_feed().grade()}/>
     <Mistake
       title="Ore sent to the dump"
-      note="{units.kilograms(@accounts.lost_ore().gold)} of gold"
+      note="{units.gold(@accounts.lost_ore().gold)} of gold"
       total={@accounts.lost_ore()}
       by_plan={:lost_by_plan}
       by_digging={:lost_by_digging}
