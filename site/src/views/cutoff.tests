@@ -1,4 +1,4 @@
-import test_tabs { BrowserTab, css, open_tab }
+import test_tabs { BoundingBox, BrowserTab, css, open_tab }
 import ../reading {
   Entry, covers, drawn, dug_entries, expect_summary, number, open_on_phone, percent_text,
   tonnes_text, weight, with_fate,
@@ -97,4 +97,18 @@ test "a finger that scrolls the page from the chart leaves the cut-off alone" {
   tab.finger_up()
   expect tab.value("Cut-off") == "80"
   expect_summary(tab, dug_entries(), 80)
+}
+
+fn expect_captions_clear(tab: BrowserTab) {
+  captions = tab.bounding_boxes(css(".caption"))
+  expect captions.size == 2
+  for part in tab.bounding_boxes(css(".marker, .knob, .grip")) {
+    // A line's box leaves out its thickness.
+    drawn_part = BoundingBox { ..part, x: part.x - 2.0, width: part.width + 4.0 }
+    expect not captions.any(caption => caption.overlaps(drawn_part))
+  }
+}
+
+test "at 1.10 g/t, the marker crosses neither caption" {
+  expect_captions_clear(open_tab("/?level=410&shift=night&excavator=mole&cutoff=110"))
 }
