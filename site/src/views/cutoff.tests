@@ -112,3 +112,24 @@ fn expect_captions_clear(tab: BrowserTab) {
 test "at 1.10 g/t, the marker crosses neither caption" {
   expect_captions_clear(open_tab("/?level=410&shift=night&excavator=mole&cutoff=110"))
 }
+
+test "at every cut-off, on a phone and a laptop, the captions are whole and nothing crosses them" {
+  set_time_limit(120s)
+  tab = open_tab("/?level=410&shift=night&excavator=mole&cutoff=40")
+  tab.resize(each(360, 1440), 900)
+  tab.focus("Cut-off")
+  expect_captions_clear(tab)
+  for _ in 41..=140 {
+    tab.press("right")
+    expect_captions_clear(tab)
+  }
+
+  expect tab.value("Cut-off") == "140"
+  plot = tab.bounding_box(css(".plot"))
+  labels = tab.bounding_boxes(css(".tick, .tonnage"))
+  for caption in tab.bounding_boxes(css(".caption")) {
+    expect plot.x <= caption.x and caption.x + caption.width <= plot.x + plot.width
+    expect plot.y <= caption.y and caption.y + caption.height <= plot.y + plot.height
+    expect not labels.any(label => label.overlaps(caption))
+  }
+}
