@@ -6,10 +6,9 @@
 .rule { stroke: var(--border); }
 .axis { stroke: var(--card); }
 text { fill: var(--muted-foreground); font-size: 11px; font-variant-numeric: tabular-nums; }
-.tonnage, .caption { text-anchor: end; }
+.tonnage { text-anchor: end; }
 .caption { fill: var(--foreground); font-size: 12px; }
-.caption.start { text-anchor: start; }
-.tick { text-anchor: middle; }
+.tick, .caption { text-anchor: middle; }
 
 .marker { stroke: var(--foreground); stroke-width: 2; }
 .knob { fill: var(--card); stroke: var(--foreground); stroke-width: 2; }

@@ -10,8 +10,8 @@ import ../units
 // The room around the plot, for its labels. cutoff.css lines the slider up with these.
 const left = 48.0
 const right = 12.0
-const top = 28.0
-const bottom = 20.0
+const top = 46.0
+const bottom = 38.0
 
 pub view CutoffChart() {
   // A slider moves as soon as a finger lands, so it's put back if the finger goes on to scroll.
@@ -44,8 +44,12 @@ pub view CutoffChart() {
           <path class="band fate-{fate.name}" d={path_of([@curves.band(fate)])}/>
         }
         <line class="axis" x2={width}/>
-        <text class="caption" x={width - 4.0} y={14.0 - reach}>"↑ Ore sent to the dump"</text>
-        <text class="caption start" x="4" y={reach - 6.0}>"↓ Waste sent to the mill"</text>
+
+        // The handle can be anywhere across the plot, so the captions are above and below it.
+        <text class="caption" x={width / 2.0} y={14.0 - reach - top}>"↑ Ore sent to the dump"</text>
+        <text class="caption" x={width / 2.0} y={reach + bottom - 5.0}>
+          "↓ Waste sent to the mill"
+        </text>
         <Handle/>
       </svg>
 
