@@ -92,3 +92,14 @@ test "each colour lies on its own sides of the drawn lines, in a block of the ri
     }
   }
 }
+
+const left_out = "Left out by the filter"
+
+test "the legend says why a crew's filter leaves rock blank" {
+  tab = open_tab("/?level=410&shift=night&excavator=mole&cutoff=110")
+  expect tab.texts(css(".legend li")).has(left_out)
+  for address in ["/", "/?level=410"] {
+    tab.visit(address)
+    expect not tab.texts(css(".legend li")).has(left_out)
+  }
+}
