@@ -103,3 +103,23 @@ test "the legend says why a crew's filter leaves rock blank" {
     expect not tab.texts(css(".legend li")).has(left_out)
   }
 }
+
+test "under any kind of filter and either colouring, the legend explains blank rock just if there's some" {
+  set_time_limit(120s)
+  (level, shift, excavator) = (each("all", "410"), each("all", "night"), each("all", "mole"))
+  tab = open_tab("/?level={level}&shift={shift}&excavator={excavator}")
+  for colouring in Colouring.all {
+    tab.click(colouring.label)
+    fills: List<Text> = match colouring {
+      :fate => Fate.all.map(fate => "fate-{fate.name}")
+      :grade => List.filled_by(6, shade => "shade-{shade}") + ["fate-not_dug"]
+    }
+
+    filled = area_of(fills.flat_map(fill => drawn(tab, ".bench-second .rock.{fill}")))
+
+    // A block is 25 square metres.
+    has_blank = area_of(drawn(tab, ".bench-second .floor")) - filled > 20.0
+    expect has_blank == (shift != "all" or excavator != "all")
+    expect tab.texts(css(".legend li")).has(left_out) == has_blank
+  }
+}
