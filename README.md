@@ -17,7 +17,7 @@ only been tried in Chromium.
 - **Drag the cut-off,** the least grade that's worth milling, to see which mistakes were built into
   the plan and which came from digging off the line.
 - **Press a bar** for a level, a shift or an excavator to filter the whole page. Press it again to
-  let it go.
+  let it go. Dug rock that a shift or an excavator leaves out is blank, as the legend then says.
 - **Pick a block** on the plan or in the table to see its pieces. The arrow keys move to the next,
   and a zoomed plan follows.
 - **Tab to a level,** and the block that Enter would pick is outlined. A zoomed plan pans to it.

@@ -37,6 +37,7 @@
 }
 
 .legend li { display: flex; align-items: center; gap: 0.45rem; margin: 0; }
+.left-out { --fate: var(--card); box-shadow: inset 0 0 0 1px var(--input); }
 .line-key { width: 1.25rem; border-top: 2px solid var(--foreground); }
 .line-key.planned { border-top-style: dashed; }
 

@@ -150,6 +150,9 @@ view Legend() {
     <li><i class="line-key planned"></i>"Planned line"</li>
     <li><i class="line-key"></i>"Dug line"</li>
     <li><i class="swatch fate-not_dug"></i>{Fate.not_dug.label}</li>
+    if dashboard.filter.shift is not none or dashboard.filter.excavator is not none {
+      <li><i class="swatch left-out"></i>"Left out by the filter"</li>
+    }
   </ul>
 }
 
