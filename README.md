@@ -89,22 +89,24 @@ one, panics and isn't weighed. These are only tested:
 - **The made-up mine,** including that no two blocks share a place or a name.
 - **The way from the controls to the rules:** the address, what pressing a bar chooses, and that
   each view passes on the chosen filter, day and cut-off.
-- **The table's sorting and paging,** that it gives all of its rows to the download, and the words
-  in the file.
+- **The table's sorting and paging,** which controls turn it back to page 1, that it gives all of
+  its rows to the download, and the words in the file.
 - **All that the page shows,** including the headline's wording, and that it takes its averages from
   the proved function. Page tests read back the figures, the labels, the shapes on the plan and the
   charts' shapes, and compare them with a plain model in site/src/reading.tests. That model starts
   from the same split blocks, which the strips check.
 - **Phones and keyboards:** that the picked block stays in sight at four widths, that a
-  scroll by a finger changes nothing, and that no figure needs a mouse. Touch is Chromium's
+  scroll by a finger changes nothing, and that no figure needs a mouse. Also that the keyboard never
+  loses the focus by opening or closing the close-up, that the focus is then in the window, and that
+  Tab shows each level's block. The focus's outlines have only been looked at. Touch is Chromium's
   imitation of it, and no real phone or screen reader has been tried.
 
 ## The code
 
 In site/src/, rules/ has the accounts and the geometry, made_up/ invents the mine from a fixed seed,
 and drawing/ lays out paths and charts. None of those has any state. dashboard.stet holds what the
-person has chosen, and views/ draws it. rules/totals.stet only states a claim, and rules/proofs/ has
-the longer lemmas.
+person has chosen, and views/ draws it. views/focus.stet moves the keyboard's focus, by the browser's
+own API. rules/totals.stet only states a claim, and rules/proofs/ has the longer lemmas.
 
 The page uses Stet's look, data table, zoomable, dialog, tooltips and icons. It leaves out:
 
