@@ -68,9 +68,10 @@ test "any key that closes the close-up goes back to its opener, and moves no mor
       shown = if opener == level_400 and zooms > 0 { css(".zoomable-frame") } else { Text(opener) }
       expect_in_window(tab, shown, height)
       box = tab.bounding_box(shown)
+      outline_room = if opener == level_400 { 0.0 } else { 6.0 }
       expect scrolled(tab) == scroll_before
-        or (box.y + box.height).is_near(F64(height), 1.0)
-        or box.y.is_near(top_of_view(width), 1.0)
+        or (box.y + box.height + outline_room).is_near(F64(height), 1.0)
+        or (box.y - outline_room).is_near(top_of_view(width), 1.0)
     }
   }
 }

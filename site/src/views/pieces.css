@@ -1,3 +1,5 @@
 .pieces { --background: var(--card); --row-background: var(--card); font-size: 0.875rem; }
 .fate { display: inline-flex; align-items: center; gap: 0.45rem; }
-button.link { white-space: nowrap; }
+
+/* The margin leaves room for the outline when the focus comes back to a name. */
+button.link { white-space: nowrap; scroll-margin-block: 6px; }

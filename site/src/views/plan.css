@@ -12,6 +12,7 @@
 .over { position: absolute; top: 1.5rem; left: 0; width: min(21.5rem, 50%); }
 .over.right { right: 0; left: auto; }
 
+.framed { position: relative; }
 .level-ring { display: none; position: absolute; inset: 0; border: 2px solid var(--ring); pointer-events: none; }
 .pit:has(.benches :global(:focus-visible)) .level-ring { display: block; }
 

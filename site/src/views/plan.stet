@@ -75,22 +75,26 @@ view Pit(only_level: Level?) {
     style.--thinning={1.0 / @zoom.scale.sqrt()}
     on.keydown={if focus.tab_to_level(event) { pan_to_entry() }}
   >
-    <Zoomable label="Plan of the pit" zoom={edit @zoom}>
-      <div class="benches" class.single={only_level is not none}>
-        for bench in @benches key bench.level {
-          <BenchPlan
-            bench={bench}
-            on.focus={@focused = bench.level}
-            on.blur={(@focused, @entry_x) = (none, none)}
-          />
-        }
-      </div>
-    </Zoomable>
+    <div class="framed">
+      <Zoomable label="Plan of the pit" zoom={edit @zoom}>
+        <div class="benches" class.single={only_level is not none}>
+          for bench in @benches key bench.level {
+            <BenchPlan
+              bench={bench}
+              on.focus={@focused = bench.level}
+              on.blur={(@focused, @entry_x) = (none, none)}
+            />
+          }
+        </div>
+      </Zoomable>
 
-    // A zoomed level's own outline and caption may be out of the frame.
-    if @is_zoomed and @focused is some(level) {
-      <div class="level-ring" aria-hidden="true"><span class="focus-tag">{level.label}</span></div>
-    }
+      // A zoomed level's own outline and caption may be out of the frame.
+      if @is_zoomed and @focused is some(level) {
+        <div class="level-ring" aria-hidden="true">
+          <span class="focus-tag">{level.label}</span>
+        </div>
+      }
+    </div>
     if dashboard.inspected is some(place) and dashboard.mine.block_at(place) is some(block) {
       // The close-up keeps to the side of the frame that its block, or the focus, isn't on.
       <div class="over" class.right={(@entry_x else @picked_x) < @zoom.x}>
