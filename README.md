@@ -2,7 +2,7 @@
 
 A dashboard for a made-up gold mine whose mill got poorer rock than the plan promised. It lays the
 planned and the surveyed digging lines over a grid of blocks, splits the blocks that they cross, and
-shows where ore was dumped and where waste was milled.
+shows where ore was dumped, where waste was milled, and what each mistake cost.
 
 It's a web page with no server, written in Stet. Stet's pages are experimental, and this one has
 only been tried in Chromium.
@@ -16,6 +16,9 @@ only been tried in Chromium.
 
 - **Drag the cut-off,** the least grade that's worth milling, to see which mistakes were built into
   the plan and which came from digging off the line.
+- **Set the gold price,** in whole dollars a gram from 20 to 300, **and the recovery,** in whole
+  percent from 50 to 100. They start at 100 and 90. While a field holds anything else, a message
+  gives its range, and the figures keep the last good value.
 - **Press a bar** for a level, a shift or an excavator to filter the whole page. Press it again to
   let it go. Dug rock that a shift or an excavator leaves out is blank, as the legend then says.
 - **Pick a block** on the plan or in the table to see its pieces. The arrow keys move to the next,
@@ -26,10 +29,12 @@ only been tried in Chromium.
   plan doesn't move, so when it's zoomed, its frame names the level that has the focus.
 - **Replay** the fifteen days of digging, or drag to one of them. A finger that scrolls the page
   from this slider or the cut-off's leaves its value, and the table's page, as they were.
-- Further down are what moved the mill's grade, where every tonne went, and a table of misplaced
-  pieces to download. The address keeps the filters, the cut-off and the day, so it can be shared.
-- Any change of a filter, the cut-off or the day puts the table back on page 1, with the same
-  sorting and rows per page.
+- **Press a crew** to choose its shift and excavator, and again to let both go. Those two filters
+  mark the crews that match, and don't shorten the list or change its figures.
+- Further down are what moved the mill's grade, gold or earnings, where every tonne went, and a
+  table of misplaced pieces to download. The address keeps the filters, the cut-off, the day, the
+  price and the recovery, so it can be shared.
+- Any change of one of those puts the table back on page 1, with the same sorting and rows per page.
 
 ## What counts as what
 
@@ -57,6 +62,30 @@ The brief left these open, so they're decisions:
 - A crew is one excavator on one shift. The headline names the one that strayed most, unless just
   one is chosen.
 - Each step in the mill's grade depends on the steps before it. Their total doesn't.
+
+## What it costs
+
+A tonne at the cut-off just pays for its milling, so milling costs cut-off × price × recovery a
+tonne. A piece's **stake** is its tonnes × the gap between its grade and the cut-off × price ×
+recovery, to the nearest dollar, halves up. Every total is a sum of these whole dollars.
+
+- Milled ore earns its stake, milled waste loses it, and the dump earns nothing.
+- A misplaced piece costs its stake, and a lucky one saves it.
+- Rock that hasn't been dug earns and costs nothing.
+- A crew's net cost is what its digging mistakes cost, less what its luck saved. No crew is charged
+  for the plan's mistakes. The highest comes first, and ties go by excavator and then by shift.
+- Price and recovery change no tonnage, grade, gold or blame.
+
+The ticket left these open, so they're decisions:
+
+- A field takes effect at each key, so typing 301 passes through a good price of 30. Spaces around a
+  number are ignored. An entry that's refused, or that gives the value already in force, leaves the
+  table on its page.
+- With no shift or excavator chosen, no crew is marked. With just one of them chosen, three are, and
+  pressing one of those chooses it.
+- Grade, Gold or Dollars isn't kept in the address, just as the plan's colouring isn't.
+- Like the grade's, the scales for gold and dollars needn't start at zero. When a feed earns less
+  than nothing, a line marks $0 and the side below it is shaded.
 
 ## The rules that it keeps
 
