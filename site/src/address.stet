@@ -1,13 +1,14 @@
-// Keeps the filters, the cut-off and the day in the page's address, so that a link or a reload
-// shows the same figures.
+// Keeps the filters, the cut-off, the day and the prices in the page's address, so that a link or a
+// reload shows the same figures.
 import router
 import ./drawing/curves { Cutoff }
 import ./made_up/geology { planned_cutoff }
 import ./made_up/mine { Day, last_day }
 import ./rules/filter { Filter }
 import ./rules/parcel { Excavator, Level, Shift }
+import ./rules/prices { Price, Prices, Recovery, usual_prices }
 
-pub data Choices { filter: Filter, cutoff: Cutoff, day: Day }
+pub data Choices { filter: Filter, cutoff: Cutoff, day: Day, prices: Prices }
 
 // Anything that's missing or makes no sense gets its usual value.
 pub fn read_choices() -> Choices {
@@ -19,6 +20,10 @@ pub fn read_choices() -> Choices {
     },
     cutoff: Cutoff.of(number("cutoff") else planned_cutoff) else planned_cutoff,
     day: Day.of(number("day") else last_day) else last_day,
+    prices: Prices {
+      price: Price.of(number("price") else usual_prices.price) else usual_prices.price,
+      recovery: Recovery.of(number("recovery") else usual_prices.recovery) else usual_prices.recovery,
+    },
   }
 }
 
@@ -29,7 +34,8 @@ pub fn write_choices(choices: Choices) {
   level = if choices.filter.level is some(chosen) { "{chosen.elevation}" } else { "all" }
   shift = choices.filter.shift?.name else "all"
   excavator = choices.filter.excavator?.name else "all"
+  Prices { price, recovery } = choices.prices
   router.replace(
-    "?level={level}&shift={shift}&excavator={excavator}&cutoff={choices.cutoff}&day={choices.day}"
+    "?level={level}&shift={shift}&excavator={excavator}&cutoff={choices.cutoff}&day={choices.day}&price={price}&recovery={recovery}"
   )
 }

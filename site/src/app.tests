@@ -12,7 +12,8 @@ test "a link to the page shows the same figures" {
   tab.type("Cut-off", "95")
   tab.type("Survey day", "7")
   wait(1s)
-  expect tab.address() == "/?level=410&shift=night&excavator=mole&cutoff=95&day=7"
+  expect tab.address()
+    == "/?level=410&shift=night&excavator=mole&cutoff=95&day=7&price=100&recovery=90"
 
   tab.reload()
   crew = dug_entries(day: 7).filter(it => it.shift == "night" and it.excavator == "mole")
@@ -38,9 +39,9 @@ test "a finger that scrolls the page changes nothing, whichever control it lands
   set_time_limit(120s)
   tab = open_on_phone("/?cutoff=95&day=12")
   before = tab.screen()
-  sliders: List<Text> = ["Survey day", "Cut-off"]
-  expect tab.count(css("input")) == sliders.size
-  for control in sliders + ["Plan of the pit", "Mole", "420-F10"] {
+  inputs: List<Text> = ["Survey day", "Cut-off", "Gold price", "Recovery"]
+  expect tab.count(css("input")) == inputs.size
+  for control in inputs + ["Plan of the pit", "Mole", "420-F10"] {
     tab.focus(control)
     box = tab.bounding_box(control)
     tab.finger_down(control, box.width / 4.0, box.height / 2.0)

@@ -6,6 +6,7 @@ import ./made_up/mine { Day, Mine, last_day, page_seed }
 import ./rules/block { Place, parcels_of }
 import ./rules/filter { Filter }
 import ./rules/misplaced { Misplaced }
+import ./rules/prices { Prices }
 
 pub table Colouring | label: Str {
   fate              | "Where it went"
@@ -16,11 +17,12 @@ pub var mine = Mine(page_seed)
 pub var filter = address.read_choices().filter
 pub var cutoff: Cutoff = address.read_choices().cutoff
 pub var day: Day = address.read_choices().day
+pub var prices = address.read_choices().prices
 pub var is_replaying = false
 pub var colouring = Colouring.fate
 
-// The table's order and page. Each change of the filter, the cut-off or the day goes back to
-// page 1.
+// The table's order and page. Each change of the filter, the cut-off, the day or the prices goes
+// back to page 1.
 pub var table_query = Query { page_size: 10 }
 pub var inspected: Place? = none
 
@@ -66,6 +68,13 @@ pub fn set_cutoff(next: Cutoff) {
   turn_to_page(1)
 }
 
+// A field gives its old value again when a slip in it is put right, and that's no change.
+pub fn set_prices(next: Prices) {
+  if next == @prices { return }
+  @prices = next
+  turn_to_page(1)
+}
+
 pub fn set_day(next: Day) {
   @is_replaying = false
   show_day(next)
@@ -93,9 +102,9 @@ task replay {
 }
 
 task keep_address {
-  restart on @filter, @cutoff, @day
+  restart on @filter, @cutoff, @day, @prices
 
   // Browsers limit how often an address may change, so this waits for a drag to settle.
   await sleep(300ms)
-  address.write_choices(address.Choices { filter: @filter, cutoff: @cutoff, day: @day })
+  address.write_choices(address.Choices { filter: @filter, cutoff: @cutoff, day: @day, prices: @prices })
 }

@@ -134,6 +134,12 @@ pub fn expect_summary(tab: BrowserTab, dug: [Entry], cutoff: Int) {
     == mistakes.map(fate => tonnes_text(with_fate(dug, cutoff, fate)))
 }
 
+// Replaces a field's text at one stroke. Typing 301 would pass through 30 on the way.
+pub fn paste_over(tab: BrowserTab, field: Str, text: Str) {
+  tab.type(field, "")
+  if not text.is_empty() { tab.paste(field, text) }
+}
+
 pub fn open_on_phone(address: Str) -> BrowserTab {
   tab = open_blank_tab()
   tab.add_touch_screen()

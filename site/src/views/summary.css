@@ -32,6 +32,8 @@
 .mistake li:last-child { text-align: end; }
 .mistake li b { color: var(--foreground); }
 
+.money { grid-column: 1 / -1; padding-block: 0.55rem; }
+
 @media (width < 80rem) {
   .summary { grid-template-columns: 1fr 1fr; row-gap: 0.6rem; }
   .headline { grid-column: 1 / -1; }

@@ -6,6 +6,7 @@ import ../rules/ledger { Ledger }
 import ../rules/parcel { Fate }
 import ../rules/rock { Grade, Rock }
 import ../units
+import ./prices { PriceFields }
 
 pub view Summary() {
   live accounts = dashboard.accounts
@@ -26,6 +27,7 @@ pub view Summary() {
       by_plan={:waste_by_plan}
       by_digging={:waste_by_digging}
     />
+    <div class="panel money"><PriceFields/></div>
   </section>
 }
 

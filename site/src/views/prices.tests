@@ -1,0 +1,77 @@
+import test_tabs { BrowserTab, css, open_tab, wait }
+import ../reading { paste_over }
+
+with test_tabs
+
+fn milling(tab: BrowserTab) -> List<Text> { tab.texts(css(".milling b")) }
+fn fields(tab: BrowserTab) -> List<Text> { [tab.value("Gold price"), tab.value("Recovery")] }
+fn messages(tab: BrowserTab) -> List<Text> { tab.texts(css(".field .refused")) }
+
+test "the cost of milling follows the cut-off and both fields" {
+  tab = open_tab("/")
+  expect fields(tab) == ["100", "90"] and messages(tab) == []
+  expect tab.is_visible("At this cut-off, milling costs $72.00 a tonne.")
+  tab.type("Gold price", "137")
+  tab.type("Recovery", "83")
+  tab.type("Cut-off", "95")
+  expect milling(tab) == ["$108.02"]
+}
+
+test "a field takes both ends of its range, and for anything else gives the range and changes nothing" {
+  set_time_limit(120s)
+  (field, least, most, cheapest, dearest, message) = each(
+    ("Gold price", 20, 300, "$14.40", "$216.00", "Enter whole dollars, 20 to 300"),
+    ("Recovery", 50, 100, "$40.00", "$80.00", "Enter whole percent, 50 to 100"),
+  )
+  tab = open_tab("/")
+  tab.type(field, "{least}")
+  expect milling(tab) == [cheapest] and messages(tab) == []
+  tab.type(field, "{most}")
+  expect milling(tab) == [dearest] and messages(tab) == []
+
+  slips: List<Text> = ["{least - 1}", "{most + 1}", "62.5", "", "abc", "-60", "6e1", "9".repeat(30)]
+  for slip in slips {
+    paste_over(tab, field, slip)
+    tab.press("tab")
+    expect tab.value(field) == slip and tab.attribute(field, "aria-invalid") == "true"
+    expect milling(tab) == [dearest] and messages(tab) == [message]
+  }
+
+  tab.type(field, " {least} ")
+  expect milling(tab) == [cheapest] and messages(tab) == []
+}
+
+test "one field works while the other holds a slip, and the address keeps both good values" {
+  tab = open_tab("/")
+  tab.type("Gold price", "120")
+  paste_over(tab, "Gold price", "301")
+  tab.type("Recovery", "75")
+  expect fields(tab) == ["301", "75"] and milling(tab) == ["$72.00"]
+  wait(1s)
+  expect tab.address().ends_with("&price=120&recovery=75")
+  tab.reload()
+  expect fields(tab) == ["120", "75"] and messages(tab) == []
+}
+
+test "a price or a recovery that's missing or bad in the address gets its usual value" {
+  (query, price, recovery) = each(
+    ("price=19&recovery=abc", "100", "90"),
+    ("price=301&recovery=50", "100", "50"),
+    ("price=20&recovery=101", "20", "90"),
+    ("price=120.5&recovery=", "100", "90"),
+    ("recovery=100", "100", "100"),
+  )
+  expect fields(open_tab("/?{query}")) == [price, recovery]
+}
+
+test "a new price or recovery puts the table back on page 1, and a slip doesn't" {
+  field = each("Gold price", "Recovery")
+  tab = open_tab("/")
+  tab.click("Page 4")
+  usual = tab.value(field)
+  tab.type(field, "5")
+  tab.type(field, usual)
+  expect tab.is_visible("31–40 of 389")
+  tab.type(field, "60")
+  expect tab.is_visible("1–10 of 389")
+}
