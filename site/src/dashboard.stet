@@ -7,6 +7,7 @@ import ./rules/block { Place, parcels_of }
 import ./rules/filter { Filter }
 import ./rules/misplaced { Misplaced }
 import ./rules/prices { Prices }
+import ./rules/stakes { Stakes }
 
 pub table Colouring | label: Str {
   fate              | "Where it went"
@@ -36,6 +37,7 @@ pub live blocks = @mine.blocks()
 pub live parcels = parcels_of(@blocks, @day)
 pub live chosen_parcels = @filter.apply(@parcels)
 pub live accounts = @filter.accounts(@parcels, @cutoff)
+pub live stakes = Stakes(@chosen_parcels, @cutoff, @prices)
 
 pub fn choose(next: Filter) {
   @filter = next

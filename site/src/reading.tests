@@ -120,7 +120,31 @@ pub fn with_fate(all: [Entry], cutoff: Int, fate: Str) -> List<Entry> {
   all.filter(entry => entry.verdict(cutoff) == fate)
 }
 
-// Checks every figure at the top of the page against these entries.
+// What the dollars depend on.
+pub data Terms { cutoff: Int = 80, price: Int = 100, recovery: Int = 90 }
+
+// What an entry earns if it's milled, which is less than nothing for waste. This is the gold that's
+// recovered less the milling, in ten-thousandths of a dollar until it's rounded.
+pub fn Entry.earning(self, terms: Terms) -> Int {
+  sales = @tonnes * @grade * terms.recovery * terms.price
+  milling = @tonnes * terms.cutoff * terms.recovery * terms.price
+  exact = (sales - milling).abs()
+  whole = exact / 10_000 + (if exact % 10_000 >= 5000 { 1 } else { 0 })
+  if sales < milling { -whole } else { whole }
+}
+
+pub fn earnings(feed: [Entry], terms: Terms) -> Int { feed.sum(entry => entry.earning(terms)) }
+
+// How much more these entries would have earned, had each gone to the better place for it.
+pub fn shortfall(dug: [Entry], terms: Terms) -> Int {
+  dug.sum(it => max(it.earning(terms), 0)) - earnings(dug.filter(it => it.is_milled), terms)
+}
+
+pub fn dollars_text(amount: Int) -> Text { "${amount.with_commas()}".replace("$-", "−$") }
+
+pub fn bill(tab: BrowserTab) -> Text { tab.texts(css(".bill")).join(" ") }
+
+// Checks every tonnage, grade and amount of gold at the top of the page against these entries.
 pub fn expect_summary(tab: BrowserTab, dug: [Entry], cutoff: Int) {
   (planned, milled) = (dug.filter(it => it.is_planned), dug.filter(it => it.is_milled))
   expect tab.texts(css(".headline b")) == [grade_text(planned), grade_text(milled)]

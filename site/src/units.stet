@@ -26,6 +26,10 @@ pub fn gold(amount: Gold) -> Text {
   if amount < 100_000 { grams(amount) } else { "{hundredths((amount + 500) / 1000)} kg" }
 }
 
+pub fn dollars(amount: Int) -> Text {
+  "{if amount < 0 { "−" } else { "" }}${amount.abs().with_commas()}"
+}
+
 pub fn percent(part: Int, whole: Int) -> Text {
   if whole == 0 { "–" } else { "{(100.0 * F64(part) / F64(whole)).to_fixed(1)}%" }
 }
@@ -34,4 +38,5 @@ expect tonnes(12_345) == "12,345 t"
 expect grade(5) == "0.05 g/t" and grade(0) == "0.00 g/t" and grade(none) == "–"
 expect gold(1) == "0.01 g" and gold(99_999) == "999.99 g" and gold(100_000) == "1.00 kg"
 expect gold(1_234_499) == "12.34 kg" and gold(1_234_500) == "12.35 kg"
+expect dollars(1234) == "$1,234" and dollars(-1234) == "−$1,234" and dollars(0) == "$0"
 expect percent(1, 3) == "33.3%" and percent(0, 0) == "–"

@@ -3,10 +3,10 @@
 .field { display: grid; grid-template-columns: auto 3.6rem 7.4rem; align-items: center; column-gap: 0.5rem; }
 .field label { font-size: inherit; font-weight: 600; white-space: nowrap; }
 .field input { width: 100%; padding-inline: 0.5rem; font-variant-numeric: tabular-nums; text-align: right; }
-.field small { color: var(--muted-foreground); font-size: 0.75rem; line-height: 1.2; }
+.field small { max-width: 7.4rem; margin: 0; color: var(--muted-foreground); font-size: 0.75rem; line-height: 1.2; }
 .field .refused { color: var(--destructive); }
 
-.milling { flex: 1 1 11rem; margin: 0; color: var(--muted-foreground); }
+.milling { flex: 1 1 10rem; margin: 0; color: var(--muted-foreground); }
 .milling b { color: var(--foreground); }
 
 @container (width < 34rem) {

@@ -4,9 +4,11 @@ import ../rules/filter { Filter }
 import ../rules/finding { least_accurate }
 import ../rules/ledger { Ledger }
 import ../rules/parcel { Fate }
+import ../rules/prices { Stake }
 import ../rules/rock { Grade, Rock }
+import ../rules/stakes { Stakes }
 import ../units
-import ./prices { PriceFields }
+import ./prices as price_fields { PriceFields }
 
 pub view Summary() {
   live accounts = dashboard.accounts
@@ -17,6 +19,7 @@ pub view Summary() {
       title="Ore sent to the dump"
       note="{units.gold(@accounts.lost_ore().gold)} of gold"
       total={@accounts.lost_ore()}
+      cost={dashboard.stakes.lost_ore()}
       by_plan={:lost_by_plan}
       by_digging={:lost_by_digging}
     />
@@ -24,10 +27,13 @@ pub view Summary() {
       title="Waste sent to the mill"
       note={share_of_feed(@accounts)}
       total={@accounts.milled_waste()}
+      cost={dashboard.stakes.milled_waste()}
       by_plan={:waste_by_plan}
       by_digging={:waste_by_digging}
     />
-    <div class="panel money"><PriceFields/></div>
+    <div class="panel money">
+      <div><Bill stakes={dashboard.stakes}/><PriceFields/></div>
+    </div>
   </section>
 }
 
@@ -90,11 +96,14 @@ view Finding() {
   }
 }
 
-view Mistake(title: Str, note: Str, total: Rock, by_plan: Fate, by_digging: Fate) {
+view Mistake(title: Str, note: Str, total: Rock, cost: Stake, by_plan: Fate, by_digging: Fate) {
   live causes = [(by_plan, "by the plan"), (by_digging, "by digging")]
 
   <div class="panel mistake">
-    <h3>{title}</h3>
+    <header>
+      <h3>{title}</h3>
+      <p class="cost">"Cost " <b>{units.dollars(cost)}</b></p>
+    </header>
     <p class="total"><b>{units.tonnes(total.tonnes)}</b> " " <span>{note}</span></p>
     <div class="split-bar" aria-hidden="true">
       for (fate, _) in @causes key fate {
@@ -107,6 +116,16 @@ view Mistake(title: Str, note: Str, total: Rock, by_plan: Fate, by_digging: Fate
       }
     </ul>
   </div>
+}
+
+view Bill(stakes: Stakes) {
+  <p class="bill">
+    "Mistakes cost " <b>{units.dollars(stakes.cost())}</b>
+    if stakes.cost() > 0 {
+      ": {units.dollars(stakes.by_plan())} by the plan and {units.dollars(stakes.by_digging())} by digging"
+    }
+    "."
+  </p>
 }
 
 expect comparison(200, 190).contains("added 0.10 g") and comparison(7, 7).contains("was planned")

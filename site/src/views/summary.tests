@@ -1,6 +1,7 @@
 import test_tabs { BrowserTab, css, open_tab }
 import ../reading {
-  Entry, dug_entries, expect_summary, grade_text, percent_text, tonnes_text, weight,
+  Entry, Terms, bill, dollars_text, dug_entries, expect_summary, grade_text, paste_over,
+  percent_text, shortfall, tonnes_text, weight,
 }
 
 with test_tabs
@@ -167,4 +168,61 @@ test "lost gold is in grams under a kilogram, and in kilograms from there up" {
     ("/?shift=day&excavator=mole&day=2", "0 t 0.00 g of gold"),
   )
   expect cards(open_tab(address))[0] == card
+}
+
+fn costs(tab: BrowserTab) -> List<Text> { tab.texts(css(".mistake .cost")) }
+
+test "each card gives its cost, and the summary splits theirs between the plan and the digging" {
+  tab = open_tab(each("/", "/?price=19&recovery=abc"))
+  expect tab.texts(css(".milling b")) == ["$72.00"]
+  expect costs(tab) == ["Cost $692,338", "Cost $835,088"]
+  expect bill(tab) == "Mistakes cost $1,527,426: $535,805 by the plan and $991,621 by digging."
+}
+
+test "the cost of mistakes follows all that's in the address" {
+  (address, sentence) = each(
+    (
+      "/?level=390&day=14&cutoff=95&price=137&recovery=83",
+      "Mistakes cost $167,673: $34,221 by the plan and $133,452 by digging.",
+    ),
+    ("/?shift=day&excavator=mole&day=2", "Mistakes cost $719: $0 by the plan and $719 by digging."),
+    ("/?day=0", "Mistakes cost $0."),
+  )
+  expect bill(open_tab(address)) == sentence
+}
+
+test "the costs follow every control, and match a plain model of what was left unearned" {
+  tab = open_tab("/")
+  for bar in ["410 level", "Wombat"] { tab.click(bar) }
+  for (control, value) in [
+    ("Cut-off", "115"), ("Survey day", "8"), ("Gold price", "233"), ("Recovery", "57"),
+  ] {
+    tab.type(control, value)
+  }
+
+  dug = dug_entries(day: 8).filter(it => it.level == 410 and it.excavator == "wombat")
+  terms = Terms { cutoff: 115, price: 233, recovery: 57 }
+  [dumped, milled, all, on_line, strayed] = [
+    dug.filter(it => not it.is_milled),
+    dug.filter(it => it.is_milled),
+    dug,
+    dug.filter(it => it.is_planned == it.is_milled),
+    off_line(dug),
+  ].map(part => dollars_text(shortfall(part, terms))) else panic("there are five parts")
+  expect costs(tab) == ["Cost {dumped}", "Cost {milled}"]
+  expect bill(tab) == "Mistakes cost {all}: {on_line} by the plan and {strayed} by digging."
+  expect_summary(tab, dug, 115)
+}
+
+test "a new price changes the dollars alone, and a slip after it changes nothing" {
+  tab = open_tab("/")
+  tab.type("Gold price", "120")
+  expect tab.texts(css(".milling b, .bill b")) == ["$1,832,888", "$86.40"]
+  expect cards(tab)[0] == "19,681 t 23.44 kg of gold"
+  expect_summary(tab, dug_entries(), 80)
+  for slip in ["301", "12.5", ""] {
+    paste_over(tab, "Gold price", slip)
+    expect tab.is_visible("Enter whole dollars, 20 to 300")
+    expect tab.texts(css(".bill b")) == ["$1,832,888"]
+  }
 }
