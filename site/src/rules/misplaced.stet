@@ -4,6 +4,7 @@ import fields
 import ./block { Block, all_parcels, parcels_of }
 import ./filter { Filter }
 import ./parcel { Dig, Excavator, Fate, Level, Parcel, Shift, mistakes }
+import ./prices { Prices, Stake }
 import ./rock { Grade, Measure, Tonnes }
 
 pub type Grams = Decimal(2)
@@ -17,6 +18,7 @@ pub data Misplaced {
   day: Int,
   shift: Shift,
   excavator: Excavator,
+  cost: Stake,
 }
 
 pub Misplaced is fields.Fields
@@ -50,6 +52,15 @@ pub spec fn lists_mistakes(
   }
 }
 
+// The stakes of the chosen parcels that went to the wrong place.
+pub spec fn charged(parcels: [Parcel], filter: Filter, cutoff: Grade, prices: Prices) -> Int {
+  parcels.sum(p => if filter.matches(p.level, p.dig()) and mistakes.has(p.fate(cutoff)) {
+    prices.stake(p, cutoff)
+  } else {
+    0
+  })
+}
+
 // Whether a row is a piece of this block, and has the block's name, grade and dig.
 pub spec fn Misplaced.is_from(self, block: Block) -> Bool {
   @block == block.place.name()
@@ -64,6 +75,7 @@ pub fn misplaced_pieces(
   filter: Filter,
   day: Int,
   cutoff: Grade,
+  prices: Prices,
 ) -> List<Misplaced> {
   // Every row is a mistake in a chosen block that had been dug by that day.
   claim every row in result {
@@ -74,17 +86,21 @@ pub fn misplaced_pieces(
 
   claim lists_mistakes(result, all_parcels(blocks, day), filter, cutoff)
 
+  // Each row costs its own stake, and no mistake goes unpaid.
+  claim every row in result { prices.is_stake(row.cost, row.tonnes, row.grade.units, cutoff) }
+  claim result.sum(row => row.cost) == charged(all_parcels(blocks, day), filter, cutoff, prices)
+
   var found = List<Misplaced>()
   for at, block in blocks {
     invariant lists_mistakes(found, all_parcels(blocks[..at], day), filter, cutoff)
 
-    found.append(misplaced_in(block, filter, day, cutoff))
+    found.append(misplaced_in(block, filter, day, cutoff, prices))
   }
 
   found
 }
 
-fn misplaced_in(block: Block, filter: Filter, day: Int, cutoff: Grade) -> List<Misplaced> {
+fn misplaced_in(block: Block, filter: Filter, day: Int, cutoff: Grade, prices: Prices) -> List<Misplaced> {
   claim every row in result {
     mistakes.has(row.fate)
       and row.day <= day
@@ -92,7 +108,10 @@ fn misplaced_in(block: Block, filter: Filter, day: Int, cutoff: Grade) -> List<M
       and filter.matches(block.place.level, block.dig)
   }
 
-  claim lists_mistakes(result, block.pieces.map(piece => block.parcel(piece, day)), filter, cutoff)
+  spec own = block.pieces.map(piece => block.parcel(piece, day))
+  claim lists_mistakes(result, own, filter, cutoff)
+  claim every row in result { prices.is_stake(row.cost, row.tonnes, row.grade.units, cutoff) }
+  claim result.sum(row => row.cost) == charged(own, filter, cutoff, prices)
 
   // The table tells a block's rows apart by their fates.
   claim every later in 0..result.size {
@@ -123,6 +142,7 @@ fn misplaced_in(block: Block, filter: Filter, day: Int, cutoff: Grade) -> List<M
       day: dig.day,
       shift: dig.shift,
       excavator: dig.excavator,
+      cost: prices.stake(parcel, cutoff),
     })
   }
 
@@ -135,9 +155,10 @@ pub proof fn table_adds_up(
   filter: Filter,
   day: Int,
   cutoff: Grade,
+  prices: Prices,
   measure: Measure,
 ) {
-  spec rows = misplaced_pieces(blocks, filter, day, cutoff)
+  spec rows = misplaced_pieces(blocks, filter, day, cutoff, prices)
   spec ledger = filter.accounts(parcels_of(blocks, day), cutoff)
   claim every fate in mistakes {
     listed(rows, fate, measure) == ledger.of(fate).amount(measure)
@@ -157,7 +178,7 @@ proof fn rows_split_by_fate(rows: [Misplaced], measure: Measure) {
 }
 
 pub const headings: List<Text> = [
-  "Block", "What happened", "Tonnes", "Grade (g/t)", "Gold (g)", "Day", "Shift", "Excavator",
+  "Block", "What happened", "Tonnes", "Grade (g/t)", "Gold (g)", "Day", "Shift", "Excavator", "Cost ($)",
 ]
 
 pub fn Misplaced.cells(self) -> List<Text> {
@@ -166,6 +187,7 @@ pub fn Misplaced.cells(self) -> List<Text> {
   // Each number reads back exactly, so a spreadsheet's sums are the table's.
   claim result[2].to_int() == some(@tonnes) and result[5].to_int() == some(@day)
   claim Grams.read(result[3]) == some(@grade) and Grams.read(result[4]) == some(@gold)
+  claim result[8].to_int() == some(@cost)
 
   [
     @block,
@@ -176,6 +198,7 @@ pub fn Misplaced.cells(self) -> List<Text> {
     "{@day}",
     @shift.label,
     @excavator.label,
+    "{@cost}",
   ]
 }
 

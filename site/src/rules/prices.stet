@@ -31,14 +31,16 @@ pub fn Prices.milling_cents(self, cutoff: Grade) -> Int {
   (cutoff * @price * @recovery + 50) / 100
 }
 
+// A stake is tonnes × the gap between the grade and the cut-off × price × recovery. A grade and a
+// recovery are both in hundredths, which makes 10,000 to the dollar.
+pub spec fn Prices.is_stake(self, dollars: Int, tonnes: Int, grade: Int, cutoff: Int) -> Bool {
+  gap = max(grade, cutoff) - min(grade, cutoff)
+  is_nearest(dollars, tonnes * gap * @price * @recovery, 10_000)
+}
+
 // What a piece earns at the mill if it's ore, or loses there if it's waste.
 pub fn Prices.stake(self, parcel: Parcel, cutoff: Grade) -> Stake {
-  // A grade and a recovery are both in hundredths, which makes 10,000 to the dollar.
-  spec gap = max(parcel.grade, cutoff) - min(parcel.grade, cutoff)
-  claim if parcel.is_dug() {
-    is_nearest(result, parcel.tonnes * gap * @price * @recovery, 10_000)
-  }
-
+  claim if parcel.is_dug() { @is_stake(result, parcel.tonnes, parcel.grade, cutoff) }
   claim if not parcel.is_dug() { result == 0 }
 
   if not parcel.is_dug() { return 0 }

@@ -7,12 +7,13 @@ import ../rules/misplaced { Misplaced, headings, misplaced_pieces, spreadsheet }
 import ../units
 
 const column_fields: List<Text> = [
-  "block", "fate", "tonnes", "grade", "gold", "day", "shift", "excavator",
+  "block", "fate", "tonnes", "grade", "gold", "day", "shift", "excavator", "cost",
 ]
 
 pub view Pieces() {
-  live pieces =
-    misplaced_pieces(dashboard.blocks, dashboard.filter, dashboard.day, dashboard.cutoff)
+  live pieces = misplaced_pieces(
+    dashboard.blocks, dashboard.filter, dashboard.day, dashboard.cutoff, dashboard.prices,
+  )
   live columns =
     List.filled_by(headings.size, i => data_table.column(column_fields[i], headings[i]))
   live table = data_table.table(
@@ -69,6 +70,7 @@ view Cell(piece: Misplaced, field: Str) {
     "gold" => "{units.hundredths(piece.gold.units)}"
     "day" => "{piece.day}"
     "shift" => "{piece.shift.label}"
+    "cost" => "{piece.cost.with_commas()}"
     else => "{piece.excavator.label}"
   }
 }

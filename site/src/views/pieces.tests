@@ -1,6 +1,8 @@
 import csv
 import test_tabs { BrowserTab, css, open_tab, wait }
-import ../reading { Entry, dug_entries, expect_picked_in_sight, number, open_on_phone, weight }
+import ../reading {
+  Entry, Terms, dug_entries, expect_picked_in_sight, number, open_on_phone, weight,
+}
 import ../rules/parcel { Fate, Shift, mistakes }
 
 with test_tabs
@@ -22,6 +24,7 @@ fn cells(entry: Entry, cutoff: Int) -> List<Text> {
     "{entry.day}",
     "Night shift",
     "Mole",
+    "{entry.earning(Terms { cutoff, price: 145, recovery: 77 }).abs()}",
   ]
 }
 
@@ -30,6 +33,8 @@ test "the table and its download list the chosen rock's misplaced pieces, heavie
   for bar in ["Night shift", "Mole"] { tab.click(bar) }
   tab.type("Cut-off", "70")
   tab.type("Survey day", "12")
+  tab.type("Gold price", "145")
+  tab.type("Recovery", "77")
   chosen = dug_entries(day: 12).filter(it => it.shift == "night" and it.excavator == "mole")
   expected = wrongly_sent(chosen, 70).map(entry => cells(entry, 70))
   expect expected.size > 10
@@ -38,7 +43,9 @@ test "the table and its download list the chosen rock's misplaced pieces, heavie
 
   tab.click("Download CSV")
   lines = tab.downloads()[0].text().lines()
-  expect lines[0].ends_with("Block,What happened,Tonnes,Grade (g/t),Gold (g),Day,Shift,Excavator")
+  expect lines[0].ends_with(
+    "Block,What happened,Tonnes,Grade (g/t),Gold (g),Day,Shift,Excavator,Cost ($)"
+  )
   expect lines[1..].map(line => Text(line)) == expected.map(row => row.join(","))
 }
 
@@ -55,6 +62,26 @@ test "the whole download adds up to the summary's four figures, and has no rock 
   expect tab.texts(css(".mistake li b")) == tonnages
   expect rows.map(row => row[0]) == wrongly_sent(dug_entries(day: day), 115).map(it => it.block)
   expect rows.map(row => whole_number(row[5])).max() == day
+}
+
+test "sorted by cost, the table starts with the dearest mistakes" {
+  tab = open_tab("/")
+  expect tab.texts(css(".pieces th[aria-sort=descending]")) == ["Tonnes"]
+  for _ in 0..2 { tab.click(css(".pieces th button", showing: "Cost ($)")) }
+  shown = tab.texts(css(".pieces tbody td"))
+  expect [shown[0], shown[2], shown[8]] == ["390-H8", "325", "43,875"]
+  expect [shown[9], shown[11], shown[17]] == ["410-J6", "551", "41,160"]
+}
+
+test "the download's costs are whole dollars, halves up, and add up to the summary's" {
+  tab = open_tab("/")
+  tab.click("Download CSV")
+  rows = csv.rows(tab.downloads()[0].text(), ',')[1..]
+  expect rows.size == 389 and rows.sum(row => whole_number(row[8])) == 1_527_426
+  lost = rows
+    .filter(row => row[1] == "Ore lost by the plan")
+    .map(row => [row[0], row[2], row[8]].join(" "))
+  expect lost.has("420-F3 327 33845") and lost.has("420-E13 213 0")
 }
 
 test "the table follows the level that's chosen" {
@@ -134,7 +161,7 @@ fn sort_key(column: Int, cell: Str) -> (F64, Text, Int) {
 
 test "each heading sorts both ways, and the pages and the download have every row in that order" {
   set_time_limit(120s)
-  column = each(0..8)
+  column = each(0..9)
   tab = open_tab("/?level=390")
   tab.click("Download CSV")
   unsorted = csv.rows(tab.downloads()[0].text(), ',')
