@@ -82,6 +82,9 @@ pub const mistakes: List<Fate> = [
   :lost_by_plan, :lost_by_digging, :waste_by_plan, :waste_by_digging,
 ]
 
+// The fates of rock that was put right by digging off the line.
+pub const strokes_of_luck: List<Fate> = [:ore_rescued, :waste_avoided]
+
 pub table fate_when(is_ore: Bool, planned: Destination, sent: Destination?) -> Fate {
   _     | _     | none        => :not_dug
   true  | :mill | some(:mill) => :ore_milled

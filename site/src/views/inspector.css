@@ -29,4 +29,11 @@ h3 { margin: 0; font-family: var(--font-heading); font-size: 1.1rem; }
 ul { margin: 0; padding: 0; list-style: none; }
 li { display: grid; grid-template-columns: 1fr 2.8rem 4.6rem; margin: 0; padding-block: 0.1rem; text-align: right; font-variant-numeric: tabular-nums; }
 .what { display: flex; align-items: center; gap: 0.4rem; text-align: left; }
+.stake { grid-column: 1 / -1; margin: 0 0 0 calc(0.8em + 0.4rem); color: var(--muted-foreground); font-size: inherit; line-height: 1.2; text-align: left; }
+.stake b { color: var(--foreground); }
 .whole { margin-top: 0.2rem; border-top: 1px solid var(--border); font-weight: 600; }
+
+/* Over a small plan, a smaller picture keeps the pieces and their costs off the zoom buttons. */
+@container (36rem <= width < 47rem) {
+  .close-up { flex-basis: 6rem; }
+}

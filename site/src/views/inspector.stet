@@ -4,6 +4,7 @@ import ../dashboard
 import ../drawing/paths { path_of, squares_of }
 import ../made_up/mine { Bench }
 import ../rules/block { Block, side }
+import ../rules/parcel { mistakes, strokes_of_luck }
 import ../units
 import ./focus
 
@@ -60,10 +61,16 @@ pub view Inspector(block: Block, bench: Bench) {
       if @dig is not none {
         for i, parcel in block.parcels(dashboard.day) key i {
           fate = parcel.fate(dashboard.cutoff)
+          stake = units.dollars(dashboard.prices.stake(parcel, dashboard.cutoff))
           <li>
             <span class="what"><i class="swatch fate-{fate.name}"></i>{fate.label}</span>
             <span>{units.tonnes(parcel.tonnes)}</span>
             <span>{units.grams(parcel.rock().gold)}</span>
+            if mistakes.has(fate) {
+              <small class="stake">"Cost " <b>{stake}</b></small>
+            } else if strokes_of_luck.has(fate) {
+              <small class="stake">"Saved " <b>{stake}</b></small>
+            }
           </li>
         }
       }

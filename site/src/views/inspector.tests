@@ -1,7 +1,8 @@
 import test_tabs { BrowserTab, css, open_tab, wait }
 import ../made_up/mine { Mine, page_seed }
 import ../reading {
-  covers, drawn, entries, expect_picked_in_sight, grams, never_dug, number, tonnes_text,
+  Terms, covers, dollars_text, drawn, entries, expect_picked_in_sight, grams, never_dug, number,
+  tonnes_text,
 }
 import ../rules/block { Place }
 import ../rules/geometry { Point, Polygon }
@@ -50,6 +51,51 @@ test "a block that's picked shows its pieces, which add up to the whole" {
   expect tab.texts(css(".inspector li > span")) == expected
   expect tab.texts(css(".facts span"))
     == ["Ore at this cut-off", "Dug on day 6", "Mole, night shift"]
+}
+
+// The tonnes and the dollars of each piece that has any to show.
+fn stakes(tab: BrowserTab) -> List<Text> {
+  tab.texts(css(".inspector li:has(.stake) > :is(.what + span, .stake)"))
+}
+
+test "the close-up gives each misplaced piece's cost, and none before the block is dug" {
+  tab = wide_tab()
+  pick(tab, "second", 9, 5)
+  expect stakes(tab) == ["63 t", "Cost $4,706", "551 t", "Cost $41,160"]
+  tab.type("Survey day", "0")
+  expect tab.texts(css(".inspector h3")) == ["Block 410-J6"]
+  expect not tab.has_text(css(".inspector"), "$")
+}
+
+test "the close-up gives a lucky piece's saving, and follows the cut-off and the prices" {
+  tab = wide_tab()
+  pick(tab, "second", 15, 5)
+  tab.type("Gold price", "250")
+  tab.type("Recovery", "60")
+  for cutoff in [40, 140] {
+    tab.type("Cut-off", "{cutoff}")
+    var expected = List<Text>()
+    for piece in entries().filter(it => it.block == "410-P6") {
+      stake = dollars_text(piece.earning(Terms { cutoff, price: 250, recovery: 60 }).abs())
+      if (piece.grade >= cutoff) != piece.is_milled {
+        expected.extend([tonnes_text([piece]), "Cost {stake}"])
+      } else if piece.is_planned != piece.is_milled {
+        expected.extend([tonnes_text([piece]), "Saved {stake}"])
+      }
+    }
+
+    expect stakes(tab) == expected and expected.any(it => it.starts_with("Saved"))
+  }
+}
+
+test "a close-up with three sums of money leaves the zoom buttons clear" {
+  tab = open_tab("/?level=410")
+  tab.resize(each(660, 1100, 1300), 900)
+  tab.press_in("Pick a block on the 410 level", "enter")
+  for key in ["left", "left", "left", "down", "down"] { tab.press(key) }
+  wait(1s)
+  expect tab.count(css(".over.right .stake")) == 3
+  expect not tab.bounding_box(css(".inspector")).overlaps(tab.bounding_box("Zoom in"))
 }
 
 fn grams_text(amount: F64) -> Text {
