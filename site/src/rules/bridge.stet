@@ -2,6 +2,7 @@
 import ./ledger { Ledger }
 import ./parcel { Destination, fate_when }
 import ./rock { Measure, Rock }
+import ./stakes { Stakes }
 
 pub type Effect = total | removes | adds
 
@@ -44,6 +45,23 @@ pub fn Stage.feed(self, ledger: Ledger) -> Rock {
     :waste_taken => before_luck
     :ore_rescued => before_luck.plus(ledger.ore_rescued)
     :waste_avoided | :received => ledger.milled()
+  }
+}
+
+// What that feed earns. Ore in it earns its stake, and waste in it loses its stake.
+pub fn Stage.earnings(self, stakes: Stakes) -> Int {
+  dug_as_planned = stakes.of(:ore_milled) - stakes.of(:waste_by_plan)
+  before_luck = dug_as_planned - stakes.of(:waste_avoided) - stakes.of(:waste_by_digging)
+  match self {
+    :perfect => stakes.of(:ore_milled) + stakes.of(:ore_rescued) + stakes.lost_ore()
+    :ore_outside_plan => stakes.of(:ore_milled) + stakes.of(:lost_by_digging)
+    :waste_inside_plan | :planned =>
+      dug_as_planned + stakes.of(:lost_by_digging) - stakes.of(:waste_avoided)
+    :ore_missed => dug_as_planned - stakes.of(:waste_avoided)
+    :waste_taken => before_luck
+    :ore_rescued => before_luck + stakes.of(:ore_rescued)
+    :waste_avoided | :received =>
+      stakes.of(:ore_milled) + stakes.of(:ore_rescued) - stakes.milled_waste()
   }
 }
 
