@@ -4,6 +4,7 @@ import widgets/tooltips
 import ./dashboard
 import ./views/bridge { Bridge }
 import ./views/charts { Charts, Choices }
+import ./views/crews { Crews }
 import ./views/cutoff { CutoffChart }
 import ./views/flow { Flow }
 import ./views/guide { GuideButton }
@@ -27,6 +28,7 @@ view Page() {
         <div class="controls"><CutoffChart/><Charts/></div>
       </div>
       <div class="workbench"><Bridge/><Flow/></div>
+      <Crews/>
       <Pieces/>
     </main>
     <tooltips.Tooltips/>
