@@ -46,6 +46,19 @@ view Guide() {
     "Moving the cut-off moves no rock. It changes only what counts as ore, and so who's to blame. "
     "Rock that hasn't been dug is left out of every comparison."
   </p>
+  <p>
+    "A tonne at the cut-off just pays for its milling. So a piece's " <b>"stake"</b>
+    " is what milling it would gain or lose: its tonnes × the gap between its grade and the cut-off "
+    "× the gold price × the "
+    <b>"recovery"</b>
+    ", which is the share of the gold that the mill gets out. "
+    "At $100 a gram and 90%, 100 t that are 0.50 g/t from the cut-off have a stake of $4,500."
+  </p>
+  <p>
+    "Milled ore earns its stake, milled waste loses it, and the dump earns nothing. So a misplaced "
+    "piece " <b>"costs"</b> " its stake, and a lucky one " <b>"saves"</b> " it. "
+    "Each stake is rounded to a whole dollar before it's added to any other."
+  </p>
 }
 
 // Each column is a part of the diagram, with where the plan sends it and where it went.
