@@ -1,4 +1,4 @@
-import test_tabs { css, open_tab, wait }
+import test_tabs { BoundingBox, BrowserTab, css, open_tab, wait }
 import ./reading { dug_entries, expect_summary, open_on_phone, text_by_keyboard }
 import ./rules/parcel { Fate }
 
@@ -32,6 +32,47 @@ test "the page fits a phone, a tablet and a laptop, with every filter on" {
     expect not tab.overflows_horizontally(css("html"))
     expect not tab.overflows_horizontally(css(".charts"))
       and not tab.overflows_horizontally(css(".plan"))
+  }
+}
+
+test "the largest sums fit a phone, and no figure is cut off or overlaps another" {
+  set_time_limit(120s)
+  tab = open_tab("/?price=300&recovery=100")
+  tab.resize(360, 800)
+  tab.click("Dollars")
+  expect tab.texts(css(".bill b, .stage-perfect .amount")) == ["$5,091,387", "$74,287,668"]
+  tab.type("Gold price", "3000")
+  tab.click("410-J6")
+
+  // The ends of the slider give the largest earnings and the largest costs.
+  for cutoff in ["80", "40", "140"] {
+    tab.type("Cut-off", cutoff)
+    expect not tab.overflows_horizontally(css("html"))
+    for figures in [
+      ".mistake :is(h3, .cost, .total > *, li), .bill, .field > *, .milling",
+      ".bridge :is(.label, .tonnes, .amount, .scale span)",
+      ".crews :is(.crew .name, .cost, .saved, .net)",
+      ".inspector li > *",
+      ".pieces td:nth-child(-n + 3)",
+    ] {
+      expect_legible(tab, figures)
+    }
+
+    for row in 1..=9 {
+      expect not tab.overflows_horizontally(css(".bridge li:nth-child({row}) .amount"))
+    }
+  }
+}
+
+// Checks that these are all inside a panel on a 360 pixel phone, and clear of each other.
+fn expect_legible(tab: BrowserTab, selector: Str) {
+  // Edges that meet may be drawn a fraction of a pixel apart.
+  boxes = tab.bounding_boxes(css(selector))
+    .map(box => BoundingBox { ..box, width: box.width - 0.5, height: box.height - 0.5 })
+  expect boxes.size > 1
+  for i, box in boxes {
+    expect 12.0 <= box.x and box.x + box.width <= 348.0
+    expect not boxes[..i].any(other => other.overlaps(box))
   }
 }
 

@@ -33,7 +33,10 @@ pub view Pieces() {
     <header>
       <hgroup>
         <h2>"Every piece that went to the wrong place"</h2>
-        <p>"Press a block's name to find it on the plan."</p>
+        <p>
+          "Press a block's name to find it on the plan."
+          <span class="narrow-only">" Scroll sideways for its cost."</span>
+        </p>
       </hgroup>
       <button class="small" disabled={@pieces.is_empty()} on.click={download()}>
         <Icon name={icons.download}/> "Download CSV"
