@@ -22,7 +22,8 @@ pub fn read_choices() -> Choices {
     day: Day.of(number("day") else last_day) else last_day,
     prices: Prices {
       price: Price.of(number("price") else usual_prices.price) else usual_prices.price,
-      recovery: Recovery.of(number("recovery") else usual_prices.recovery) else usual_prices.recovery,
+      recovery: Recovery.of(number("recovery") else usual_prices.recovery)
+        else usual_prices.recovery,
     },
   }
 }

@@ -108,5 +108,10 @@ task keep_address {
 
   // Browsers limit how often an address may change, so this waits for a drag to settle.
   await sleep(300ms)
-  address.write_choices(address.Choices { filter: @filter, cutoff: @cutoff, day: @day, prices: @prices })
+  address.write_choices(address.Choices {
+    filter: @filter,
+    cutoff: @cutoff,
+    day: @day,
+    prices: @prices,
+  })
 }

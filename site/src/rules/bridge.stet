@@ -80,7 +80,7 @@ pub proof fn nothing_is_unexplained(stage: Stage, ledger: Ledger) {
 }
 
 // Whether dug rock belongs in a stage's row, by what the row's label says.
-spec fn Stage.counts(self, is_ore: Bool, planned: Destination, sent: Destination) -> Bool {
+pub spec fn Stage.counts(self, is_ore: Bool, planned: Destination, sent: Destination) -> Bool {
   match self {
     :perfect => is_ore
     :ore_outside_plan => is_ore and planned == :dump

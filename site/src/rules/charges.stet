@@ -3,7 +3,7 @@ import ./filter { Filter }
 import ./parcel { Excavator, Level, Parcel, Shift }
 import ./prices { Prices, Stake }
 import ./rock { Grade }
-import ./stakes { Stakes }
+import ./stakes { Stakes, staked }
 
 // `cost` is that of the crew's digging mistakes, and `saved` is what its luck saved.
 pub data Charge { excavator: Excavator, shift: Shift, cost: Stake, saved: Stake }
@@ -75,8 +75,23 @@ fn Charge.new(
   claim result.excavator == excavator and result.shift == shift
   claim result.is_fair(parcels, level, cutoff, prices)
 
-  stakes = Stakes(Filter { level, shift, excavator }.apply(parcels), cutoff, prices)
+  own = Filter { level, shift, excavator }
+  stakes = Stakes(own.apply(parcels), cutoff, prices)
+  proof strayed_by_fate(parcels, own, cutoff, prices)
   Charge { excavator, shift, cost: stakes.by_digging(), saved: stakes.saved() }
+}
+
+pub proof fn strayed_by_fate(parcels: [Parcel], filter: Filter, cutoff: Grade, prices: Prices) {
+  spec kept = parcels.filter(p => filter.matches(p.level, p.dig()))
+  claim strayed(parcels, filter, cutoff, prices, false)
+    == staked(kept, cutoff, prices, :lost_by_digging)
+      + staked(kept, cutoff, prices, :waste_by_digging)
+  claim strayed(parcels, filter, cutoff, prices, true)
+    == staked(kept, cutoff, prices, :ore_rescued) + staked(kept, cutoff, prices, :waste_avoided)
+
+  if parcels.size > 0 {
+    strayed_by_fate(parcels[..parcels.size - 1], filter, cutoff, prices)
+  }
 }
 
 // Whether the filter keeps this crew's rock. One with no shift and no excavator keeps every crew's.

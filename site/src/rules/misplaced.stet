@@ -87,7 +87,10 @@ pub fn misplaced_pieces(
   claim lists_mistakes(result, all_parcels(blocks, day), filter, cutoff)
 
   // Each row costs its own stake, and no mistake goes unpaid.
-  claim every row in result { prices.is_stake(row.cost, row.tonnes, row.grade.units, cutoff) }
+  claim every row in result {
+    prices.is_stake(row.cost, row.tonnes, row.grade.units, cutoff)
+  }
+
   claim result.sum(row => row.cost) == charged(all_parcels(blocks, day), filter, cutoff, prices)
 
   var found = List<Misplaced>()
@@ -100,7 +103,13 @@ pub fn misplaced_pieces(
   found
 }
 
-fn misplaced_in(block: Block, filter: Filter, day: Int, cutoff: Grade, prices: Prices) -> List<Misplaced> {
+fn misplaced_in(
+  block: Block,
+  filter: Filter,
+  day: Int,
+  cutoff: Grade,
+  prices: Prices,
+) -> List<Misplaced> {
   claim every row in result {
     mistakes.has(row.fate)
       and row.day <= day
@@ -110,7 +119,10 @@ fn misplaced_in(block: Block, filter: Filter, day: Int, cutoff: Grade, prices: P
 
   spec own = block.pieces.map(piece => block.parcel(piece, day))
   claim lists_mistakes(result, own, filter, cutoff)
-  claim every row in result { prices.is_stake(row.cost, row.tonnes, row.grade.units, cutoff) }
+  claim every row in result {
+    prices.is_stake(row.cost, row.tonnes, row.grade.units, cutoff)
+  }
+
   claim result.sum(row => row.cost) == charged(own, filter, cutoff, prices)
 
   // The table tells a block's rows apart by their fates.
@@ -178,7 +190,8 @@ proof fn rows_split_by_fate(rows: [Misplaced], measure: Measure) {
 }
 
 pub const headings: List<Text> = [
-  "Block", "What happened", "Tonnes", "Grade (g/t)", "Gold (g)", "Day", "Shift", "Excavator", "Cost ($)",
+  "Block", "What happened", "Tonnes", "Grade (g/t)", "Gold (g)", "Day", "Shift", "Excavator",
+  "Cost ($)",
 ]
 
 pub fn Misplaced.cells(self) -> List<Text> {
