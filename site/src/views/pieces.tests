@@ -251,12 +251,20 @@ test "every control that changes the rock goes back to the first rows, and no ot
     ("Stop filtering by Night shift", "", true),
     ("Wombat on night shift", "", true),
     ("Clear filters", "", true),
+    (
+      "Mole on night shift: mistakes cost $243,726, luck saved $33,091, net cost $210,635",
+      "",
+      true,
+    ),
+    ("Night shift", "", true),
+    ("Mole", "", true),
     ("Mole", "", true),
     ("Cut-off", "right", true),
     ("Use the plan's 0.80", "", true),
     ("Survey day", "left", true),
     ("Survey day", "right", true),
     ("How rich it is", "", false),
+    ("Dollars", "", false),
     ("Zoom in", "", false),
     ("Pick a block on the 400 level", "enter", false),
     ("Close", "enter", false),

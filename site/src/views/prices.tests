@@ -1,5 +1,5 @@
 import test_tabs { BrowserTab, css, open_tab, wait }
-import ../reading { paste_over }
+import ../reading { bill, paste_over }
 
 with test_tabs
 
@@ -74,4 +74,17 @@ test "a new price or recovery puts the table back on page 1, and a slip doesn't"
   expect tab.is_visible("31–40 of 389")
   tab.type(field, "60")
   expect tab.is_visible("1–10 of 389")
+}
+
+test "the prices change no tonnage, grade, gold or blame anywhere on the page" {
+  tab = open_tab("/")
+  tab.click("410-J6")
+  tab.click(each("Grade", "Gold"))
+  rock = css(
+    ".headline, .mistake :is(.total, li), .facts, .inspector li > span, .cutoff, .charts, .bridge, .flow-chart, .pieces td:not(:last-child)"
+  )
+  (before, cost) = (tab.texts(rock), bill(tab))
+  tab.type("Gold price", "21")
+  tab.type("Recovery", "51")
+  expect tab.texts(rock) == before and bill(tab) != cost
 }
