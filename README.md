@@ -53,8 +53,8 @@ The brief left these open, so they're decisions:
 - Pieces weigh whole tonnes, so the tonnages on the page add up exactly. Each is rounded up or down
   so that the block's total is kept, and not always to the nearer tonne. So a sliver may count as
   one tonne, or be dropped.
-- The summary and the flow give gold in grams under 1,000 g, and in kilograms from there up. The
-  table, the close-up and the download always give grams.
+- The summary, the flow and the waterfall give gold in grams under 1,000 g, and in kilograms from
+  there up. The table, the close-up and the download always give grams.
 - The plan's promise covers only the ground that's been dug, so that like is compared with like.
 - The planned lines were drawn for 0.80 g/t. Moving the cut-off judges them afresh, and doesn't
   redraw them.
@@ -89,8 +89,8 @@ The ticket left these open, so they're decisions:
 
 ## The rules that it keeps
 
-These are proved for any blocks, filter, cut-off and day. The proofs say nothing of numbers too
-large for 64 bits, where the code panics.
+These are proved for any blocks, filter, cut-off, day, price and recovery. The proofs say nothing of
+numbers too large for 64 bits, where the code panics.
 
 | Rule | What's proved | In site/src/rules/ |
 |-|-|-|
@@ -105,7 +105,12 @@ large for 64 bits, where the code panics.
 | A chart counts nothing twice. | A chart has one bar for each group, with just that group's rock. For each dug fate, its bars' tonnes and gold add up to the totals that the other two charts' choices leave. | filter.stet |
 | The table agrees with the summary. | Every row is a misplaced piece of a chosen block that had been dug. Under each of the four mistakes the rows add up to the summary's tonnes and gold, and so in all to the ore lost and the waste milled. | misplaced.stet |
 | The download has the table's numbers. | The file has the headings and one line for each row that it's given, and every number reads back exactly. | misplaced.stet |
-| Gold that's there is never shown as zero. | A total of gold is written as zero only if it is zero. Under 1,000 g it's written exactly, in grams, and from there up in kilograms. The rounding of kilograms, and that the summary and the flow write their gold this way, are only tested. | ../units.stet |
+| Gold that's there is never shown as zero. | A total of gold is written as zero only if it is zero. Under 1,000 g it's written exactly, in grams, and from there up in kilograms. The rounding of kilograms, and that the summary, the flow and the waterfall write their gold this way, are only tested. | ../units.stet |
+| Money is rounded once. | A dug piece's stake is the rule's amount to the nearest dollar, and the cost of milling is to the nearest cent, both with halves up. | prices.stet |
+| The dollars add up exactly. | Each of the summary's and the cards' costs is the sum of the stakes of just its own misplaced pieces, and each row of the table costs its own stake. The cost of mistakes is the same in all three, and is what all the ore would earn less what the mill's feed earns. Each of the waterfall's three feeds earns its ore's stakes less its waste's, and each step changes that by just its own rock's. | balance.stet, stakes.stet, misplaced.stet |
+| A crew pays only for its own digging. | Each of the nine crews is listed once, in order, with the stakes of just its own rock that went off the line on the chosen levels. The matching crews' net costs add up to what the plan's promise earns less what the mill's feed earns. Marking and pressing a crew are only tested. | charges.stet, balance.stet |
+| Rock that hasn't been dug earns and costs nothing. | Its stake is zero, and the stakes under each fate are the same without it. | prices.stet, balance.stet |
+| Prices change no rock. | The accounts of tonnes, gold and blame are never given a price, and the table's tonnes and gold agree with them at any price. | ledger.stet, misplaced.stet |
 
 The proofs start from the shapes that a block was cut into, and stop at the figures that the views
 are given. One thing is checked as the page runs: a block whose shapes have no area, or no finite
@@ -116,30 +121,35 @@ one, panics and isn't weighed. These are only tested:
   in thin strips and shares no code with the geometry (site/src/rules/strips.tests). Every piece of
   every block in the mine is compared with that model, and so are blocks under generated lines.
 - **The made-up mine,** including that no two blocks share a place or a name.
-- **The way from the controls to the rules:** the address, what pressing a bar chooses, and that
-  each view passes on the chosen filter, day and cut-off.
+- **The way from the controls to the rules:** the address, what the two fields accept, what pressing
+  a bar or a crew chooses, and that each view passes on the chosen filter, day, cut-off and prices.
 - **The table's sorting and paging,** which controls turn it back to page 1, that it gives all of
   its rows to the download, and the words in the file.
-- **All that the page shows,** including the headline's wording, and that it takes its averages from
-  the proved function. Page tests read back the figures, the labels, the shapes on the plan and the
-  charts' shapes, and compare them with a plain model in site/src/reading.tests. That model starts
-  from the same split blocks, which the strips check.
+- **All that the page shows,** including the headline's wording, how dollars are written, which
+  pieces the close-up puts a price on, and that it takes its averages from the proved function. Page
+  tests read back the figures, the labels, the shapes on the plan and the charts' shapes, and
+  compare them with a plain model in site/src/reading.tests. That model starts from the same split
+  blocks, which the strips check.
 - **Phones and keyboards:** that the picked block stays in sight at four widths, that a
   scroll by a finger changes nothing, and that no figure needs a mouse. Also that the keyboard never
   loses the focus by opening or closing the close-up, that the focus is then in the window, and that
-  Tab shows each level's block. The focus's outlines have only been looked at. Touch is Chromium's
-  imitation of it, and no real phone or screen reader has been tried.
+  Tab shows each level's block. A crew keeps the focus when it's pressed or the list is reordered,
+  and the largest sums fit a width of 360, where the table scrolls sideways. The focus's outlines
+  have only been looked at. Touch is Chromium's imitation of it, and no real phone or screen reader
+  has been tried.
 
 ## The code
 
 In site/src/, rules/ has the accounts and the geometry, made_up/ invents the mine from a fixed seed,
 and drawing/ lays out paths and charts. None of those has any state. dashboard.stet holds what the
 person has chosen, and views/ draws it. views/focus.stet moves the keyboard's focus, by the browser's
-own API. rules/totals.stet only states a claim, and rules/proofs/ has the longer lemmas.
+own API. rules/totals.stet and rules/balance.stet only state claims, and rules/proofs/ has the
+longer lemmas.
 
 The page uses Stet's look, data table, zoomable, dialog, tooltips and icons. It leaves out:
 
 - widgets/range_slider, which has two thumbs where the cut-off and the day each need one.
-- widgets/tabs, since the plan's two colourings are one picture and not two panels.
-- extra/data_table for the grade's waterfall and a block's pieces, whose few rows are parts of a
-  drawing and have a fixed order.
+- widgets/tabs, since the plan's two colourings are one picture and not two panels, and so are the
+  waterfall's Grade, Gold and Dollars. Both use the look's segmented buttons.
+- extra/data_table for the waterfall, the crews and a block's pieces, whose few rows are parts of a
+  drawing and have an order that can't be chosen. Each crew's row is also one button.
