@@ -19,7 +19,7 @@ test "before any digging nothing is lost, even at the lowest cut-off" {
   tab.type("Cut-off", "40")
   expect tab.is_visible("Before digging")
     and tab.is_visible("None of this rock has reached the mill.")
-  expect tab.texts(css(".mistake b")).all(text => text == "0 t")
+  expect tab.texts(css(".mistake b")) == ["$0", "0 t", "0 t", "0 t", "$0", "0 t", "0 t", "0 t"]
   expect tab.texts(css(".bridge .grade")) == List.filled(9, Text("–"))
   expect tab.is_visible("At this cut-off, none of this rock went to the wrong place.")
   expect tab.has_text(css(".in-ground"), "{tonnes_text(entries())} is still")
