@@ -31,6 +31,7 @@ only been tried in Chromium.
   from this slider or the cut-off's leaves its value, and the table's page, as they were.
 - **Press a crew** to choose its shift and excavator, and again to let both go. Those two filters
   mark the crews that match, and don't shorten the list or change its figures.
+- **Sign off a level** by "How much ore reached the mill", next to the crews.
 - Further down are what moved the mill's grade, gold or earnings, where every tonne went, and a
   table of misplaced pieces to download. The address keeps the filters, the cut-off, the day, the
   price and the recovery, so it can be shared.
@@ -86,6 +87,24 @@ The ticket left these open, so they're decisions:
 - Grade, Gold or Dollars isn't kept in the address, just as the plan's colouring isn't.
 - Like the grade's, the scales for gold and dollars needn't start at zero. When a feed earns less
   than nothing, a line marks $0 and the side below it is shaded.
+
+## Signing off a level
+
+Each level has a row, top level first, and choosing a level leaves just its own.
+
+- A level's ore is all of its blocks at or above the cut-off, on either side of the lines, dug or not.
+- Each tonne of it is at the mill, lost or not dug yet, and the three add up exactly. Ore milled by
+  luck is at the mill. Waste is in none of them.
+- The figures follow the cut-off and the day. The shift, the excavator, the price and the recovery
+  don't change them.
+
+The ticket's cases are all of levels that are dug out, so these are decisions:
+
+- Ore that's still in the ground is never lost. It has its own figure, "not dug yet", which a row
+  shows only while there is some.
+- The share is of all the level's ore, so it starts at 0.0% and grows as the level is dug.
+- A row gives one figure for what's lost. Its bar splits that into the plan's and the digging's,
+  since the plan has a colour for each.
 
 ## The rules that it keeps
 
