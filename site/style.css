@@ -99,6 +99,11 @@ html, body { background: var(--paper); }
   box-shadow: inset 0 0 0 1px light-dark(#00000018, #ffffff20);
 }
 
+/* Below this width, the crews need all of it to keep each crew on one line. */
+@media (width < 78rem) {
+  .workbench.roomy { grid-template-columns: minmax(0, 1fr); }
+}
+
 @media (width < 68rem) {
   .workbench { grid-template-columns: minmax(0, 1fr); }
   .controls { grid-template-columns: repeat(auto-fit, minmax(min(22rem, 100%), 1fr)); }

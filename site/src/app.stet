@@ -10,6 +10,7 @@ import ./views/flow { Flow }
 import ./views/guide { GuideButton }
 import ./views/pieces { Pieces }
 import ./views/plan { Plan }
+import ./views/sign_off { SignOff }
 import ./views/summary { Summary }
 import ./views/timeline { Timeline }
 
@@ -28,7 +29,7 @@ view Page() {
         <div class="controls"><CutoffChart/><Charts/></div>
       </div>
       <div class="workbench"><Bridge/><Flow/></div>
-      <Crews/>
+      <div class="workbench roomy"><Crews/><SignOff/></div>
       <Pieces/>
     </main>
     <tooltips.Tooltips/>

@@ -1,5 +1,5 @@
-import test_tabs { BoundingBox, BrowserTab, css, open_tab, wait }
-import ./reading { dug_entries, expect_summary, open_on_phone, text_by_keyboard }
+import test_tabs { css, open_tab, wait }
+import ./reading { dug_entries, expect_legible, expect_summary, open_on_phone, text_by_keyboard }
 import ./rules/parcel { Fate }
 
 with test_tabs
@@ -61,18 +61,6 @@ test "the largest sums fit a phone, and no figure is cut off or overlaps another
     for row in 1..=9 {
       expect not tab.overflows_horizontally(css(".bridge li:nth-child({row}) .amount"))
     }
-  }
-}
-
-// Checks that these are all inside a panel on a 360 pixel phone, and clear of each other.
-fn expect_legible(tab: BrowserTab, selector: Str) {
-  // Edges that meet may be drawn a fraction of a pixel apart.
-  boxes = tab.bounding_boxes(css(selector))
-    .map(box => BoundingBox { ..box, width: box.width - 0.5, height: box.height - 0.5 })
-  expect boxes.size > 1
-  for i, box in boxes {
-    expect 12.0 <= box.x and box.x + box.width <= 348.0
-    expect not boxes[..i].any(other => other.overlaps(box))
   }
 }
 

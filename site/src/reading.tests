@@ -197,6 +197,18 @@ pub fn expect_in_window(tab: BrowserTab, target: Str, height: Int) {
   expect box.y + box.height <= F64(height) + 1.0
 }
 
+// Checks that these are all inside a panel on a 360 pixel phone, and clear of each other.
+pub fn expect_legible(tab: BrowserTab, selector: Str) {
+  // Edges that meet may be drawn a fraction of a pixel apart.
+  boxes = tab.bounding_boxes(css(selector))
+    .map(box => BoundingBox { ..box, width: box.width - 0.5, height: box.height - 0.5 })
+  expect boxes.size > 1
+  for i, box in boxes {
+    expect 12.0 <= box.x and box.x + box.width <= 348.0
+    expect not boxes[..i].any(other => other.overlaps(box))
+  }
+}
+
 pub fn expect_picked_in_sight(tab: BrowserTab) {
   expect tab.count(css(".inspector")) == 1
   expect_in_frame(tab, tab.bounding_box(css(".picked")))
