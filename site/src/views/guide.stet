@@ -44,7 +44,8 @@ view Guide() {
   </p>
   <p>
     "Moving the cut-off moves no rock. It changes only what counts as ore, and so who's to blame. "
-    "Rock that hasn't been dug is left out of every comparison."
+    "Rock that hasn't been dug is never lost, and is left out of every comparison with the plan. "
+    "A level's ore does include it, so the share that reached the mill grows as the level is dug."
   </p>
   <p>
     "A tonne at the cut-off just pays for its milling. So a piece's " <b>"stake"</b>

@@ -26,3 +26,10 @@ test "the guide explains the stake, and its example keeps to the rule" {
     "100 t that are 0.50 g/t from the cut-off have a stake of {stake}.",
   )
 }
+
+test "the guide says where rock that hasn't been dug is counted" {
+  tab = open_tab("/")
+  tab.click("How to read this")
+  expect tab.has_text(role(:dialog), "Rock that hasn't been dug is never lost")
+  expect tab.has_text(role(:dialog), "A level's ore does include it")
+}
