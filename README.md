@@ -19,7 +19,7 @@ only been tried in Chromium.
 - **Set the gold price,** in whole dollars a gram from 20 to 300, **and the recovery,** in whole
   percent from 50 to 100. They start at 100 and 90. While a field holds anything else, a message
   gives its range, and the figures keep the last good value.
-- **Press a bar** for a level, a shift or an excavator to filter the whole page. Press it again to
+- **Press a bar** for a level, a shift or an excavator to filter the page. Press it again to
   let it go. Dug rock that a shift or an excavator leaves out is blank, as the legend then says.
 - **Pick a block** on the plan or in the table to see its pieces. The arrow keys move to the next,
   and a zoomed plan follows.
@@ -31,7 +31,7 @@ only been tried in Chromium.
   from this slider or the cut-off's leaves its value, and the table's page, as they were.
 - **Press a crew** to choose its shift and excavator, and again to let both go. Those two filters
   mark the crews that match, and don't shorten the list or change its figures.
-- **Sign off a level** by "How much ore reached the mill", next to the crews.
+- **Sign off a level** by "How much ore reached the mill", beside the crews or below them.
 - Further down are what moved the mill's grade, gold or earnings, where every tonne went, and a
   table of misplaced pieces to download. The address keeps the filters, the cut-off, the day, the
   price and the recovery, so it can be shared.
@@ -129,6 +129,7 @@ numbers too large for 64 bits, where the code panics.
 | The dollars add up exactly. | Each of the summary's and the cards' costs is the sum of the stakes of just its own misplaced pieces, and each row of the table costs its own stake. The cost of mistakes is the same in all three, and is what all the ore would earn less what the mill's feed earns. Each of the waterfall's three feeds earns its ore's stakes less its waste's, and each step changes that by just its own rock's. | balance.stet, stakes.stet, misplaced.stet |
 | A crew pays only for its own digging. | Each of the nine crews is listed once, in order, with the stakes of just its own rock that went off the line on the chosen levels. The matching crews' net costs add up to what the plan's promise earns less what the mill's feed earns. Marking and pressing a crew are only tested. | charges.stet, balance.stet |
 | Rock that hasn't been dug earns and costs nothing. | Its stake is zero, and the stakes under each fate are the same without it. | prices.stet, balance.stet |
+| A level's row adds up to its ore. | Each level has one row, top first, or just the chosen level has. Its ore is the tonnes of its whole blocks at or above the cut-off, on any day. What's at the mill is just the dug ore that went there, what's lost is just the dug ore that went to the dump, and the rest is the ore in blocks that hadn't been dug. The three add up to its ore exactly. The share, the bar, and that the panel is given every crew's rock are only tested. | sign_off.stet |
 | Prices change no rock. | The accounts of tonnes, gold and blame are never given a price, and the table's tonnes and gold agree with them at any price. | ledger.stet, misplaced.stet |
 
 The proofs start from the shapes that a block was cut into, and stop at the figures that the views
@@ -153,9 +154,9 @@ one, panics and isn't weighed. These are only tested:
   scroll by a finger changes nothing, and that no figure needs a mouse. Also that the keyboard never
   loses the focus by opening or closing the close-up, that the focus is then in the window, and that
   Tab shows each level's block. A crew keeps the focus when it's pressed or the list is reordered,
-  and the largest sums fit a width of 360, where the table scrolls sideways. The focus's outlines
-  have only been looked at. Touch is Chromium's imitation of it, and no real phone or screen reader
-  has been tried.
+  and the largest sums and the levels' rows fit a width of 360, where the table scrolls sideways.
+  The focus's outlines have only been looked at. Touch is Chromium's imitation of it, and no real
+  phone or screen reader has been tried.
 
 ## The code
 
@@ -170,5 +171,6 @@ The page uses Stet's look, data table, zoomable, dialog, tooltips and icons. It 
 - widgets/range_slider, which has two thumbs where the cut-off and the day each need one.
 - widgets/tabs, since the plan's two colourings are one picture and not two panels, and so are the
   waterfall's Grade, Gold and Dollars. Both use the look's segmented buttons.
-- extra/data_table for the waterfall, the crews and a block's pieces, whose few rows are parts of a
-  drawing and have an order that can't be chosen. Each crew's row is also one button.
+- extra/data_table for the waterfall, the crews, the levels' ore and a block's pieces, whose few
+  rows are parts of a drawing and have an order that can't be chosen. Each crew's row is also one
+  button.
