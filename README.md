@@ -115,19 +115,19 @@ numbers too large for 64 bits, where the code panics.
 |-|-|-|
 | Every dug tonne goes to exactly one destination. | The mill's tonnes and gold are just those of the dug blocks' pieces inside the surveyed line, at any cut-off. The dump's are those of the pieces outside it, and together they're all that was dug. The plan's promise is the dug pieces inside the planned line. | totals.stet, ledger.stet |
 | Metal is conserved when blocks are split. | A block's pieces have all of its tonnes and gold, and no more. In the accounts, each piece appears once, with its own tonnes and destinations, and its block's level, grade and crew. | block.stet |
-| A piece weighs what its area does. | Each shape that a block is cut into is counted once, in the piece for its sides of the lines. Each piece is within a tonne of its own share of the block's measured area, and only one that weighs under a tonne can be dropped. Its destinations go by which lines its shapes are found to be inside, and no two pieces have the same pair. Cutting, placing and measuring the shapes is only tested. | block.stet, rock.stet |
-| Average richness is weighted by tonnage. | A total's grade is its gold over its tonnes, to the nearest 0.01 g/t, and no rock has no grade. | rock.stet, ledger.stet |
+| A piece weighs what its area does. | The lines cut a block into shapes, and those on the same sides of both lines make one piece. Each shape is counted once. A piece's weight is within a tonne of what its area weighs, and only a piece of under a tonne can be dropped. Cutting the shapes, measuring them and finding their sides of the lines are only tested. | block.stet, rock.stet |
+| Average richness is weighted by tonnage. | A total's grade is its gold over its tonnes, to the nearest 0.01 g/t. A total of 0 t has no grade. | rock.stet, ledger.stet |
 | Rock that hasn't been dug is never lost. | A block is in the ground until the day that it's dug. Lost ore is just the dug ore outside the surveyed line, and unwanted waste just the dug waste inside it. | block.stet, totals.stet |
 | Blame goes to the right party. | A mistake is the plan's if the rock went where it was planned to, and the digging's if it didn't. The crew that's found has the largest share of its own rock off the line, and one is found whenever any strayed. Naming it in the headline is only tested. | totals.stet, parcel.stet, finding.stet |
-| The explanation leaves nothing over. | Each step from a perfect feed to the real one has just the rock of its own kinds, and that accounts for all of its change in tonnes and gold. The flow's four ends have the accounts' own totals. | bridge.stet, ../drawing/ribbons.stet |
+| The explanation leaves nothing over. | Each of the waterfall's steps, from a perfect feed to the real one, has just the rock that its label names, and changes the feed's tonnes and gold by just that. The flow's ore, waste, mill and dump have the same totals as the accounts. | bridge.stet, ../drawing/ribbons.stet |
 | A filter keeps just the chosen rock. | It keeps all the dug rock that matches every choice, all the rock in the ground on the chosen levels, and nothing else. | filter.stet |
-| A chart counts nothing twice. | A chart has one bar for each group, with just that group's rock. For each dug fate, its bars' tonnes and gold add up to the totals that the other two charts' choices leave. | filter.stet |
+| A bar chart counts nothing twice. | Each level, shift and excavator has one bar, with just its own dug rock. A chart's bars add up to the tonnes and gold that the page would show with that chart's filter off. The cut-off's chart is only tested. | filter.stet |
 | The table agrees with the summary. | Every row is a misplaced piece of a chosen block that had been dug. Under each of the four mistakes the rows add up to the summary's tonnes and gold, and so in all to the ore lost and the waste milled. | misplaced.stet |
 | The download has the table's numbers. | The file has the headings and one line for each row that it's given, and every number reads back exactly. | misplaced.stet |
 | Gold that's there is never shown as zero. | A total of gold is written as zero only if it is zero. Under 1,000 g it's written exactly, in grams, and from there up in kilograms. The rounding of kilograms, and that the summary, the flow and the waterfall write their gold this way, are only tested. | ../units.stet |
 | Money is rounded once. | A dug piece's stake is the rule's amount to the nearest dollar, and the cost of milling is to the nearest cent, both with halves up. | prices.stet |
 | The dollars add up exactly. | Each of the summary's and the cards' costs is the sum of the stakes of just its own misplaced pieces, and each row of the table costs its own stake. The cost of mistakes is the same in all three, and is what all the ore would earn less what the mill's feed earns. Each of the waterfall's three feeds earns its ore's stakes less its waste's, and each step changes that by just its own rock's. | balance.stet, stakes.stet, misplaced.stet |
-| A crew pays only for its own digging. | Each of the nine crews is listed once, in order, with the stakes of just its own rock that went off the line on the chosen levels. The matching crews' net costs add up to what the plan's promise earns less what the mill's feed earns. Marking and pressing a crew are only tested. | charges.stet, balance.stet |
+| A crew pays only for its own digging. | Each of the nine crews is listed once. Its mistakes and its luck are the stakes of just its own rock that went off the line on the chosen levels. For the crews that match the filter, mistakes less luck comes to what the plan's promise earns less what the mill's feed earns. Working out each crew's net cost, which sets the list's order, is only tested. So are marking and pressing a crew. | charges.stet, balance.stet |
 | Rock that hasn't been dug earns and costs nothing. | Its stake is zero, and the stakes under each fate are the same without it. | prices.stet, balance.stet |
 | A level's row adds up to its ore. | Each level has one row, top first, or just the chosen level has. Its ore is the tonnes of its whole blocks at or above the cut-off, on any day. What's at the mill is just the dug ore that went there, what's lost is just the dug ore that went to the dump, and the rest is the ore in blocks that hadn't been dug. The three add up to its ore exactly. The share, the bar, and that the panel is given every crew's rock are only tested. | sign_off.stet |
 | Prices change no rock. | The accounts of tonnes, gold and blame are never given a price, and the table's tonnes and gold agree with them at any price. | ledger.stet, misplaced.stet |
@@ -146,10 +146,10 @@ one, panics and isn't weighed. These are only tested:
 - **The table's sorting and paging,** which controls turn it back to page 1, that it gives all of
   its rows to the download, and the words in the file.
 - **All that the page shows,** including the headline's wording, how dollars are written, which
-  pieces the close-up puts a price on, and that it takes its averages from the proved function. Page
-  tests read back the figures, the labels, the shapes on the plan and the charts' shapes, and
-  compare them with a plain model in site/src/reading.tests. That model starts from the same split
-  blocks, which the strips check.
+  pieces the close-up puts a price on, the gold that it gives for the whole block, and that the page
+  takes its averages from the proved function. Page tests read back the figures, the labels, the
+  shapes on the plan and the charts' shapes, and compare them with a plain model in
+  site/src/reading.tests. That model starts from the same split blocks, which the strips check.
 - **Phones and keyboards:** that the picked block stays in sight at four widths, that a
   scroll by a finger changes nothing, and that no figure needs a mouse. Also that the keyboard never
   loses the focus by opening or closing the close-up, that the focus is then in the window, and that
