@@ -55,3 +55,58 @@ was in Chromium, with its imitation of touch.
 - Odd addresses and entries in the fields, Back and reload, sorting each column three times, paging,
   pausing and resuming a replay, Escape in the guide over a close-up, and dark mode.
 - Eleven addresses at 29 widths from 320 to 1920 px, for text that overlaps or leaves its panel.
+
+## 2027-01-09, of 1104106
+
+A second look at the same code, where the first didn't go. There are two small bugs, and one of them
+shows a wrong figure. All of this was in Chromium, with its imitations of touch and high contrast.
+The three bugs above weren't tried again, and no code has changed since they were found.
+
+### Bugs, worst first
+
+1. **A ribbon's tooltip keeps an earlier day's tonnes during a replay, and after it.**
+   - Input: at 1440 × 900, open `/` and scroll to "Where every tonne went". Press Replay, and about
+     a second later rest the mouse on the wide ribbon from Waste to Dump, until the replay ends.
+   - Right: "Waste dumped: 587,164 t", or no tooltip. The page says "End of day 15", and that's the
+     ribbon's figure for that day.
+   - Seen: "Waste dumped: 108,682 t", the figure when the tooltip opened, beside a dump of
+     610,842 t. It stays as the mouse moves within the ribbon, and is put right only by leaving the
+     ribbon and coming back.
+2. **In high contrast, the plan has no key, most bars vanish, and the chosen bar can't be read.**
+   - Input: with a dark high-contrast theme (`forced-colors: active`), open `/?shift=night`.
+   - Right: the legend says which of the plan's colours is which, and every label can be read.
+   - Seen: the plan keeps its colours, but every swatch in the legend is blank, so nothing says which
+     rock was lost and which was waste. The bars of the cards, the waterfall, the crews and the levels'
+     ore are gone, as are the charts' but for the chosen one. That one's "Night shift" and "6.6%"
+     are black on dark grey.
+
+### For the owner to decide
+
+- **A printed page has no bars, and its legends are blank,** with background graphics off, as they
+  are by default. Print `/?level=390`: the figures and the coloured plan are there, with no key to
+  the colours. Nothing promises printing, but a level's sign-off may well be printed.
+- **The waterfall's gold doesn't always add up as it's printed.** At `/`, press Gold. The steps
+  from the plan's promise are 396.82 − 8.98 + 9.01 + 9.71 − 2.50, which is 404.06 kg, and the mill
+  got 404.05 kg. Each is rounded rightly by itself, but neither the page nor README.md warns of it.
+- **Taking hold of the cut-off's handle can move it before any drag.** At 1440 px and `/?cutoff=40`,
+  pressing the middle of "‹ 0.40 g/t ›" gives 0.51, and at 1.40 it gives 1.32. At 0.80, pressing
+  near the handle's ends, where its arrows are, gives 0.71 or 0.89.
+- **Four buttons drop the keyboard's focus when they're pressed:** "Clear filters", a filter's own
+  button in the masthead, the headline's crew, and "Use the plan's 0.80". Nothing then has the
+  focus, though Tab goes on from the same place. README.md promises to keep it only for the close-up
+  and the list of crews.
+
+### What was tried
+
+- The plan as it's drawn: at 32,578 random points over four addresses, the colour agreed with the
+  drawn lines and the block's grade. Pointing at each block gave its own name.
+- The cut-off chart's four bands against the cards, at all 101 cut-offs for three addresses, and a
+  click at each of its ticks at five widths.
+- The table sorted by each column, alone and with a second. Each time, the download matched all 452
+  rows on its pages, cell for cell and in order, and no row was repeated.
+- Walking round the pit's edge with the arrow keys, at four widths and three zooms. The close-up and
+  the zoom buttons never hid the picked block. Also a double click and a drag on the plan.
+- Whether a pressed bar or crew stays under the pointer for a second press, in eleven windows. It does.
+- Sideways, slanting and upward swipes on the cut-off, leaving the page and coming back, and the
+  sliders on a processor slowed six times, where a change of day took at most 0.7 s.
+- 1,200 random presses and keys at three sizes, with no panic and no error in the console.
