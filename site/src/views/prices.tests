@@ -20,8 +20,8 @@ test "the cost of milling follows the cut-off and both fields" {
 test "a field takes both ends of its range, and for anything else gives the range and changes nothing" {
   set_time_limit(120s)
   (field, least, most, cheapest, dearest, message) = each(
-    ("Gold price", 20, 300, "$14.40", "$216.00", "Enter whole dollars, 20 to 300"),
-    ("Recovery", 50, 100, "$40.00", "$80.00", "Enter whole percent, 50 to 100"),
+    ("Gold price", 20, 300, "$14.40", "$216.00", "Enter whole dollars, 20 to 300. Using $300."),
+    ("Recovery", 50, 100, "$40.00", "$80.00", "Enter whole percent, 50 to 100. Using 100%."),
   )
   tab = open_tab("/")
   tab.type(field, "{least}")
@@ -39,6 +39,28 @@ test "a field takes both ends of its range, and for anything else gives the rang
 
   tab.type(field, " {least} ")
   expect milling(tab) == [cheapest] and messages(tab) == []
+}
+
+test "a price that's too high names the one that it passed on the way, until it's put right" {
+  tab = open_tab("/")
+  tab.type("Gold price", "3100")
+  expect messages(tab) == ["Enter whole dollars, 20 to 300. Using $31."]
+  expect milling(tab) == ["$22.32"] and tab.texts(css(".bill b")) == ["$473,507"]
+  tab.type("Gold price", "120")
+  expect messages(tab) == [] and tab.texts(css(".bill b")) == ["$1,832,888"]
+}
+
+test "a recovery with a fraction names the whole one that's in use" {
+  tab = open_tab("/")
+  tab.type("Recovery", "92.5")
+  expect messages(tab) == ["Enter whole percent, 50 to 100. Using 92%."]
+  expect tab.texts(css(".bill b")) == ["$1,561,370"]
+}
+
+test "a slip names the price that came from the address" {
+  tab = open_tab("/?price=120")
+  tab.type("Gold price", "abc")
+  expect messages(tab) == ["Enter whole dollars, 20 to 300. Using $120."]
 }
 
 test "one field works while the other holds a slip, and the address keeps both good values" {
