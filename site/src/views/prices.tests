@@ -1,5 +1,5 @@
 import test_tabs { BrowserTab, css, open_tab, wait }
-import ../reading { bill, paste_over }
+import ../reading { Terms, bill, dollars_text, dug_entries, paste_over, shortfall }
 
 with test_tabs
 
@@ -61,6 +61,62 @@ test "a slip names the price that came from the address" {
   tab = open_tab("/?price=120")
   tab.type("Gold price", "abc")
   expect messages(tab) == ["Enter whole dollars, 20 to 300. Using $120."]
+}
+
+// The value that a person would take to be in use: the one that a message names, or else the
+// field's.
+fn said_to_be_in_use(tab: BrowserTab, id: Str) -> Int {
+  named = tab.texts(css("#{id}-hint"))[0].cut_text("Using ").1
+  said = (named else tab.value(css("#{id}"))).replace("$", "").replace("%", "")
+  (said.strip_suffix(".") else said).to_int() else panic("the page says that '{said}' is in use")
+}
+
+table Ending | keys: Str {
+  whole      | ""
+  too_long   | "00"
+  fraction   | ".5"
+  word       | "g"
+}
+
+data Typing { is_price: Bool, number: u8, ending: Ending }
+type Typings = List<Typing> where it.size <= 6
+
+test "whatever is typed, the dollars are for the price and recovery that the page shows" (
+  typings: Typings,
+) {
+  set_time_limit(120s)
+  dug = dug_entries(day: 2)
+  tab = open_tab("/?day=2&price=120&recovery=75")
+  for typing in typings {
+    tab.type(
+      if typing.is_price { "Gold price" } else { "Recovery" },
+      "{typing.number}{typing.ending.keys}",
+    )
+    terms = Terms {
+      price: said_to_be_in_use(tab, "price"),
+      recovery: said_to_be_in_use(tab, "recovery"),
+    }
+
+    expect tab.texts(css(".bill b")) == [dollars_text(shortfall(dug, terms))]
+  }
+}
+
+test "at any width, the longest messages are whole, cover nothing and move nothing" {
+  set_time_limit(120s)
+  (hinted, refused) = (open_tab("/?price=300&recovery=100"), open_tab("/?price=300&recovery=100"))
+  for field in ["Gold price", "Recovery"] { paste_over(refused, field, "abc") }
+  expect messages(refused).size == 2
+  for width in [360, 390, 480, 580, 610, 640, 700, 800, 1000, 1279, 1280, 1440, 1920] {
+    for tab in [hinted, refused] { tab.resize(width, 900) }
+    panel = refused.bounding_box(css(".money"))
+    expect panel == hinted.bounding_box(css(".money"))
+    expect not refused.overflows_horizontally(css("html, .money, .refused"))
+    boxes = refused.bounding_boxes(css(".bill, .field > *, .milling"))
+    for i, box in boxes {
+      expect panel.y <= box.y and box.y + box.height <= panel.y + panel.height
+      expect not boxes[..i].any(other => other.overlaps(box))
+    }
+  }
 }
 
 test "one field works while the other holds a slip, and the address keeps both good values" {
