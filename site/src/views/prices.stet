@@ -15,6 +15,7 @@ pub view PriceFields() {
       least={least_price}
       most={most_price}
       first={dashboard.prices.price}
+      in_use={units.dollars(dashboard.prices.price)}
       on.enter={dashboard.set_prices(Prices { ..dashboard.prices, price: value })}
     />
     <WholeField
@@ -25,6 +26,7 @@ pub view PriceFields() {
       least={least_recovery}
       most={most_recovery}
       first={dashboard.prices.recovery}
+      in_use="{dashboard.prices.recovery}%"
       on.enter={dashboard.set_prices(Prices { ..dashboard.prices, recovery: value })}
     />
     <p class="milling">
@@ -33,7 +35,8 @@ pub view PriceFields() {
   </div>
 }
 
-// A field that keeps whatever is typed, and passes on only the whole numbers in its range.
+// A field that keeps whatever is typed, and passes on only the whole numbers in its range. For
+// anything else, it says which value the figures are still using.
 view WholeField(
   id: HtmlName,
   label: Str,
@@ -42,6 +45,7 @@ view WholeField(
   least: Int,
   most: Int,
   first: Int,
+  in_use: Str,
   on.enter: Int,
 ) {
   var typed = "{first}"
@@ -61,7 +65,11 @@ view WholeField(
 
     // The message takes the hint's place, so the page doesn't jump as a number is typed.
     <small id="{id}-hint" class.refused={@number is none} aria-live="polite">
-      if @number is none { "Enter whole {unit}, {least} to {most}" } else { {hint} }
+      if @number is none {
+        "Enter whole {unit}, {least} to {most}. Using {in_use}."
+      } else {
+        {hint}
+      }
     </small>
   </div>
 }

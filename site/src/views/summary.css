@@ -36,7 +36,7 @@
 .mistake li b { color: var(--foreground); }
 
 .money { grid-column: 1 / -1; padding-block: 0.5rem; }
-.money > div { display: grid; grid-template-columns: minmax(0, 1fr) 45rem; align-items: center; gap: 0.4rem 1.5rem; }
+.money > div { display: grid; grid-template-columns: minmax(0, 1fr) 47.4rem; align-items: center; gap: 0.4rem 1.5rem; }
 .bill { margin: 0; font-family: var(--font-heading); font-size: 1.15rem; line-height: 1.2; }
 
 @media (width < 80rem) {
