@@ -1,3 +1,4 @@
+import random
 import test_tabs { BrowserTab, css, open_tab, wait }
 import ../reading { Terms, bill, dollars_text, dug_entries, paste_over, shortfall }
 
@@ -71,27 +72,15 @@ fn said_to_be_in_use(tab: BrowserTab, id: Str) -> Int {
   (said.strip_suffix(".") else said).to_int() else panic("the page says that '{said}' is in use")
 }
 
-table Ending | keys: Str {
-  whole      | ""
-  too_long   | "00"
-  fraction   | ".5"
-  word       | "g"
-}
-
-data Typing { is_price: Bool, number: u8, ending: Ending }
-type Typings = List<Typing> where it.size <= 6
-
-test "whatever is typed, the dollars are for the price and recovery that the page shows" (
-  typings: Typings,
-) {
+test "whatever is typed, the dollars are for the price and recovery that the page shows" {
   set_time_limit(120s)
+  var rng = random.new(each(1, 2))
+  endings: List<Text> = ["", "00", ".5", "g"]
   dug = dug_entries(day: 2)
   tab = open_tab("/?day=2&price=120&recovery=75")
-  for typing in typings {
-    tab.type(
-      if typing.is_price { "Gold price" } else { "Recovery" },
-      "{typing.number}{typing.ending.keys}",
-    )
+  for _ in 0..30 {
+    (field, bound) = if rng.below(2) == 0 { ("Gold price", 400) } else { ("Recovery", 130) }
+    tab.type(field, "{rng.below(bound)}{endings[rng.below(endings.size)]}")
     terms = Terms {
       price: said_to_be_in_use(tab, "price"),
       recovery: said_to_be_in_use(tab, "recovery"),
