@@ -1,4 +1,4 @@
-import test_tabs { css, open_tab, wait }
+import test_tabs { BrowserTab, css, open_tab, role, wait }
 import ../reading { covers, dug_entries, entries, expect_summary, tonnes_text }
 
 with test_tabs
@@ -46,4 +46,29 @@ test "choosing a day stops a replay" {
   tab.type("Survey day", "9")
   wait(2s)
   expect tab.value("Survey day") == "9" and tab.is_visible("Play")
+}
+
+fn tips_on_show(tab: BrowserTab) -> List<Text> { tab.texts(role(:tooltip)) }
+
+fn rest_on(tab: BrowserTab, target: Str, x: F64, y: F64) {
+  tab.point_at(target, x, y)
+  wait(350ms)
+}
+
+test "a tooltip that was opened during a replay has no old figure at the end, and opens again" {
+  (target, x, y, lead, tip) = each(
+    (".flow-chart svg", 125.0, 200.0, 1100ms, "Waste dumped: 587,164 t"),
+    (".bar[aria-label=Wombat] .right", 3.0, 12.0, 4100ms, "Waste milled by digging: 13,685 t"),
+  )
+  tab = open_tab("/")
+  tab.resize(1440, 1500)
+  tab.click("Replay")
+  wait(lead)
+  rest_on(tab, css(target), x, y)
+  expect tips_on_show(tab).size == 1
+  wait(8s)
+  expect tab.is_visible("End of day 15") and tips_on_show(tab).all(it => it == tip)
+  rest_on(tab, css("h1"), 5.0, 5.0)
+  rest_on(tab, css(target), x, y)
+  expect tips_on_show(tab) == [tip]
 }
