@@ -1,3 +1,4 @@
+import random
 import test_tabs { BrowserTab, css, open_tab, role, wait }
 import ../reading { covers, dug_entries, entries, expect_summary, tonnes_text }
 
@@ -71,4 +72,59 @@ test "a tooltip that was opened during a replay has no old figure at the end, an
   rest_on(tab, css("h1"), 5.0, 5.0)
   rest_on(tab, css(target), x, y)
   expect tips_on_show(tab) == [tip]
+}
+
+// A key or a press would hide the tooltip, so this changes the choices as a voice control does.
+fn change_unseen(tab: BrowserTab, edit rng: random.Rng) {
+  match rng.below(4) {
+    0 => tab.fire_event("Cut-off", "input", value: "{40 + rng.below(101)}")
+    1 => tab.fire_event("Survey day", "input", value: "{8 + rng.below(8)}")
+    2 => tab.fire_event("Night shift", "click")
+    else => {
+      tab.fire_event(css(".timeline button"), "click")
+      wait(600ms)
+    }
+  }
+}
+
+test "whatever changes under a resting mouse, a tooltip says just what its element does now" {
+  set_time_limit(120s)
+  (target, x, y) = each(
+    (".flow-chart svg", 20.0, 20.0),
+    (".flow-chart svg", 125.0, 200.0),
+    (".bar[aria-label='420 level'] .right", 1.0, 12.0),
+    (".bar[aria-label=Wombat] .right", 1.0, 12.0),
+  )
+  var rng = random.new(1)
+  tab = open_tab("/?day=8")
+  tab.resize(1440, 1500)
+  var opened = 0
+  for _ in 0..12 {
+    tab.point_at(css("h1"), 5.0, 5.0)
+    rest_on(tab, css(target), x, y)
+    opened += tips_on_show(tab).size
+    change_unseen(tab, edit rng)
+    for tip in tips_on_show(tab) {
+      expect tab.attribute(css("[data-tip]:hover"), "data-tip") == tip
+    }
+  }
+
+  expect opened >= 8
+}
+
+test "a tooltip with no figure stays through a replay, and a press still puts a tooltip away" {
+  tab = open_tab("/?day=8")
+  tab.resize(1440, 1500)
+  tab.click("Play")
+  rest_on(tab, css(".heads .rate"), 30.0, 5.0)
+  wait(1s)
+  expect tips_on_show(tab).size == 1
+
+  // A new day comes while the button is down, and mustn't lose the click.
+  rest_on(tab, css(".bar[aria-label=Wombat] .right"), 3.0, 12.0)
+  tab.pointer_down()
+  wait(600ms)
+  tab.pointer_up()
+  wait(5s)
+  expect tab.attribute("Wombat", "aria-pressed") == "true" and tips_on_show(tab) == []
 }
