@@ -1,6 +1,5 @@
 // A dashboard that compares a mine's planned digging lines with the surveyed ones.
 import icons { Icon }
-import widgets/tooltips
 import ./dashboard
 import ./views/bridge { Bridge }
 import ./views/charts { Charts, Choices }
@@ -13,6 +12,7 @@ import ./views/plan { Plan }
 import ./views/sign_off { SignOff }
 import ./views/summary { Summary }
 import ./views/timeline { Timeline }
+import ./views/tips { Tips }
 
 view Page() {
   <div class="page" on.keydown.escape={dashboard.stop_inspecting()}>
@@ -32,6 +32,6 @@ view Page() {
       <div class="workbench roomy"><Crews/><SignOff/></div>
       <Pieces/>
     </main>
-    <tooltips.Tooltips/>
+    <Tips/>
   </div>
 }
