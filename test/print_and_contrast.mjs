@@ -1,28 +1,53 @@
 #!/usr/bin/env node
 // On paper and in high contrast, the swatches and bars keep their colours, and labels can be read.
 import { withTab } from "./support/chromium.mjs";
+import { faultsIn, rememberMarks } from "./support/looking.mjs";
 import { fillsOf } from "./support/pdf.mjs";
 
-const faults = new Set();
+// Each is an address, and the buttons to press there.
+const scenes = [
+  ["/?level=390"],
+  ["/?shift=night", "Each ribbon's tonnes"],
+  ["/?shift=night&excavator=mole&day=9", "How rich it is", "Gold"],
+  ["/?level=410&shift=evening&excavator=mole&cutoff=140", "Dollars"],
+  ["/?level=410", "410-J6"],
+  ["/", "How to read this"],
+];
+
+const conditions = [
+  { name: "light high contrast", scheme: "light", highContrast: true },
+  { name: "dark high contrast", scheme: "dark", highContrast: true },
+  { name: "print", scheme: "light", media: "print" },
+];
+
+// Only a real printout leaves backgrounds off. It has to lose no shape of a mark's colour by that.
+async function faultsOnPaper(tab, colours) {
+  // A printout is light, even from a dark screen.
+  await tab.imitate({ scheme: "dark" });
+  const bare = fillsOf(await tab.print({ backgrounds: false }));
+  const full = fillsOf(await tab.print({ backgrounds: true }));
+
+  // White needs no ink.
+  return [...new Set(colours)].filter(colour => colour !== "255,255,255").flatMap(colour => {
+    const [printed, all] = [bare, full].map(fills => fills.filter(it => it === colour).length);
+    return printed === all && all > 0 ? [] : [`${printed} of ${all} shapes in ${colour} are printed`];
+  });
+}
 
 await withTab(async tab => {
-  await tab.visit("/?level=390");
-  const [bare, full] = [await tab.print({ backgrounds: false }), await tab.print({ backgrounds: true })].map(fillsOf);
-  const lostByDigging = fills => fills.filter(it => it === "221,74,18").length;
-  if (lostByDigging(bare) !== lostByDigging(full)) {
-    faults.add(`on paper, ${lostByDigging(bare)} of ${lostByDigging(full)} shapes for ore lost by digging are printed`);
+  for (const [address, ...buttons] of scenes) {
+    await tab.imitate({});
+    await tab.visit(address);
+    for (const button of buttons) await tab.click(button);
+    for (const condition of conditions) {
+      await tab.imitate({ scheme: condition.scheme });
+      const colours = await tab.run(rememberMarks);
+      await tab.imitate(condition);
+      const faults = await tab.run(faultsIn, await tab.screenshot());
+      if (condition.media === "print") faults.push(...await faultsOnPaper(tab, colours));
+      if (colours.length < 8) faults.push(`only ${colours.length} marks were found`);
+      for (const fault of new Set(faults)) console.error(`${address} in ${condition.name}: ${fault}`);
+      if (faults.length > 0) process.exitCode = 1;
+    }
   }
-
-  await tab.visit("/?shift=night");
-  await tab.imitate({ scheme: "dark", highContrast: true });
-  const [swatch, plan, words] = await tab.run(() => [
-    getComputedStyle(document.querySelector(".legend .fate-lost_by_digging")).backgroundColor,
-    getComputedStyle(document.querySelector(".rock.fate-lost_by_digging")).fill,
-    getComputedStyle(document.querySelector(".bar[aria-pressed=true] .name")).color,
-  ]);
-  if (swatch !== plan) faults.add(`in high contrast, a swatch is ${swatch} where the plan is ${plan}`);
-  if (words === "rgb(0, 0, 0)") faults.add("in dark high contrast, the chosen bar's name is black");
 });
-
-for (const fault of faults) console.error(fault);
-process.exitCode = faults.size === 0 ? 0 : 1;

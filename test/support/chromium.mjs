@@ -92,7 +92,7 @@ function tabOf(send, port) {
       await settle();
     },
 
-    async imitate({ media = "screen", scheme = "light", highContrast = false }) {
+    async imitate({ media = "", scheme = "light", highContrast = false }) {
       const features = [
         { name: "prefers-color-scheme", value: scheme },
         { name: "forced-colors", value: highContrast ? "active" : "none" },
