@@ -99,6 +99,16 @@ html, body { background: var(--paper); }
   box-shadow: inset 0 0 0 1px light-dark(#00000018, #ffffff20);
 }
 
+/* Each <i> is a swatch or a bar. Like the plan, it keeps its colour on paper and in high contrast. */
+i, .keeps-colour { print-color-adjust: exact; forced-color-adjust: none; }
+
+@media (forced-colors: active) {
+  .swatch { outline: 1px solid CanvasText; }
+}
+
+/* On paper, a legend stays with its plan. A chart that's split would also be printed over the next. */
+.panel:not(.pieces) { break-inside: avoid; }
+
 /* Below this width, the crews need all of it to keep each crew on one line. */
 @media (width < 78rem) {
   .workbench.roomy { grid-template-columns: minmax(0, 1fr); }

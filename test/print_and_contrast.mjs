@@ -14,23 +14,25 @@ const scenes = [
   ["/", "How to read this"],
 ];
 
+// Print comes last, since checking it hides the marks.
 const conditions = [
   { name: "light high contrast", scheme: "light", highContrast: true },
   { name: "dark high contrast", scheme: "dark", highContrast: true },
   { name: "print", scheme: "light", media: "print" },
 ];
 
-// Only a real printout leaves backgrounds off. It has to lose no shape of a mark's colour by that.
+// Only a real printout leaves backgrounds off. Each mark has to add a shape of its colour to one.
 async function faultsOnPaper(tab, colours) {
   // A printout is light, even from a dark screen.
   await tab.imitate({ scheme: "dark" });
-  const bare = fillsOf(await tab.print({ backgrounds: false }));
-  const full = fillsOf(await tab.print({ backgrounds: true }));
+  const marked = fillsOf(await tab.print());
+  await tab.run(() => window.marks.forEach(mark => mark.element.style.visibility = "hidden"));
+  const unmarked = fillsOf(await tab.print());
 
-  // White needs no ink.
-  return [...new Set(colours)].filter(colour => colour !== "255,255,255").flatMap(colour => {
-    const [printed, all] = [bare, full].map(fills => fills.filter(it => it === colour).length);
-    return printed === all && all > 0 ? [] : [`${printed} of ${all} shapes in ${colour} are printed`];
+  return colours.flatMap(colour => {
+    const count = all => all.filter(it => it === colour).length;
+    const printed = count(marked) - count(unmarked);
+    return printed >= count(colours) ? [] : [`${printed} of ${count(colours)} marks in ${colour} are printed`];
   });
 }
 

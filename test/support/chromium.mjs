@@ -104,7 +104,7 @@ function tabOf(send, port) {
     // A PNG, in base64.
     screenshot: async () => (await send("Page.captureScreenshot")).data,
 
-    print: async ({ backgrounds }) =>
-      Buffer.from((await send("Page.printToPDF", { printBackground: backgrounds })).data, "base64"),
+    // A PDF, with background graphics off.
+    print: async () => Buffer.from((await send("Page.printToPDF")).data, "base64"),
   };
 }

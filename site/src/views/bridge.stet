@@ -108,7 +108,7 @@ view Step(stage: Stage, quantity: Quantity, ledger: Ledger, stakes: Stakes, scal
     <span class="tonnes">{tonnage(stage, ledger)}</span>
     <span class="track" aria-hidden="true">
       if scale.low < 0 {
-        <span class="below-zero" style.width="{scale.percent(0)}%"></span>
+        <span class="below-zero keeps-colour" style.width="{scale.percent(0)}%"></span>
       }
       if @before is some(from) and @after is some(to) {
         <i

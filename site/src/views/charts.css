@@ -29,7 +29,11 @@
 
 .bar:hover { background: var(--secondary); }
 .bar[aria-pressed="true"] { background: var(--secondary); box-shadow: inset 0 0 0 1.5px var(--foreground); }
-.chart:has([aria-pressed="true"]) .bar:not([aria-pressed="true"]) .side { opacity: 0.35; }
+
+/* A faded bar isn't in the plan's colours, so on paper and in high contrast the ring has to do. */
+@media screen and (forced-colors: none) {
+  .chart:has([aria-pressed="true"]) .bar:not([aria-pressed="true"]) .side { opacity: 0.35; }
+}
 
 .name { text-align: left; }
 .lost, .unwanted, .rate { text-align: right; }
@@ -44,6 +48,11 @@
 .choices { display: flex; flex-wrap: wrap; gap: 0.35rem; }
 .choices p { margin: 0; color: var(--muted-foreground); font-size: 0.875rem; }
 .choices button:not(.ghost) { border-radius: 1rem; }
+
+@media (forced-colors: active) {
+  .bar[aria-pressed="true"] { forced-color-adjust: none; background: Canvas; color: CanvasText; box-shadow: inset 0 0 0 3px Highlight; }
+  .lost, .unwanted { color: inherit; }
+}
 
 @media (pointer: coarse) {
   .bar { height: 2.25rem; }

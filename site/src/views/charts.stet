@@ -59,11 +59,11 @@ view BarRow(bar: Bar, longest: Int) {
     <span class="lost">{units.tonnes(@lost)}</span>
 
     // Digging is next to the axis on both sides, where its lengths are easiest to compare.
-    <span class="side left">
+    <span class="side left keeps-colour">
       <Segment bar={bar} fate={:lost_by_digging} longest={longest}/>
       <Segment bar={bar} fate={:lost_by_plan} longest={longest}/>
     </span>
-    <span class="side right">
+    <span class="side right keeps-colour">
       <Segment bar={bar} fate={:waste_by_digging} longest={longest}/>
       <Segment bar={bar} fate={:waste_by_plan} longest={longest}/>
     </span>

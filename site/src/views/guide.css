@@ -15,6 +15,10 @@ footer { display: flex; justify-content: end; }
 .cell.fate-lost_by_plan { color: #111; font-weight: 600; }
 .cell.fate-waste_by_plan { font-weight: 600; }
 
+@media print, (forced-colors: active) {
+  .cell.fate-lost_by_digging { color: #000; }
+}
+
 .ring { z-index: 1; display: flex; justify-content: center; padding: 0.15rem; border: 2px solid var(--foreground); }
 .planned { grid-area: 1 / 1 / 4 / 3; border-style: dashed; border-radius: 0.5rem 0.5rem 0 0; }
 .dug { grid-area: 2 / 2 / 5 / 4; align-items: end; border-radius: 0 0 0.5rem 0.5rem; }

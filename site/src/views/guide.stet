@@ -74,7 +74,7 @@ view Fates() {
     for row, is_ore in [true, false] key row {
       for column, (planned, sent) in regions key column {
         fate = fate_when(is_ore, planned, sent)
-        <span class="cell fate-{fate.name}" style.grid-area="{row + 2} / {column + 1}">
+        <span class="cell keeps-colour fate-{fate.name}" style.grid-area="{row + 2} / {column + 1}">
           {fate.label}
         </span>
       }
