@@ -214,6 +214,11 @@ pub fn expect_picked_in_sight(tab: BrowserTab) {
   expect_in_frame(tab, tab.bounding_box(css(".picked")))
 }
 
+pub fn expect_picked_in_window(tab: BrowserTab, height: Int) {
+  expect_picked_in_sight(tab)
+  expect_in_window(tab, css(".picked"), height)
+}
+
 // Checks that all of a block is in the plan's frame, and none is under the close-up.
 pub fn expect_in_frame(tab: BrowserTab, box: BoundingBox) {
   frame = tab.bounding_box(css(".zoomable-frame"))

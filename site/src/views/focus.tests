@@ -1,5 +1,7 @@
 import test_tabs { BoundingBox, BrowserTab, css, open_tab, wait }
-import ../reading { expect_in_frame, expect_in_window, open_on_phone, plan_view, scrolled }
+import ../reading {
+  expect_in_frame, expect_in_window, expect_picked_in_window, open_on_phone, plan_view, scrolled,
+}
 
 with test_tabs
 
@@ -250,4 +252,25 @@ test "a click on a level doesn't pan, even just after a Tab" {
   expect tab.is_focused(level_400) and plan_view(tab) == view_before
   expect scrolled(tab) == scroll_before
   expect not tab.is_visible(css(".focus-tag"))
+}
+
+test "on a phone that's held sideways, a block's name brings its block into the window" {
+  (width, height) = each((932, 430), (844, 390))
+  tab = open_on_phone("/")
+  tab.resize(width, height)
+  tab.tap("400-E9")
+  wait(1s)
+  expect_picked_in_window(tab, height)
+}
+
+test "the arrow keys don't walk out of a low window" {
+  tab = open_tab("/?level=420")
+  tab.resize(1024, 600)
+  tab.click("420-F10")
+  for _ in 0..6 {
+    tab.press("down")
+    expect_picked_in_window(tab, 600)
+  }
+
+  expect tab.texts(css(".inspector h3")) == ["Block 420-F16"]
 }
