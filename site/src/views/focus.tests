@@ -274,3 +274,66 @@ test "the arrow keys don't walk out of a low window" {
 
   expect tab.texts(css(".inspector h3")) == ["Block 420-F16"]
 }
+
+// A width of 1100 with every filter on gives the masthead two rows, and it stays in the window.
+const low_windows: List<(Int, Int)> = [
+  (360, 340), (740, 340), (1080, 340), (1100, 340), (1440, 450),
+]
+
+test "in any low window, each name and each arrow key leaves the outlined block in sight" {
+  set_time_limit(120s)
+  (width, height) = low_windows[each(0..5)]
+  (query, zooms) = each(("", 0), ("level=400&shift=evening&excavator=badger", 0), ("level=400", 3))
+  tab = open_tab("/?{query}")
+  tab.resize(width, height)
+  for _ in 0..zooms { tab.click("Zoom in") }
+  for row in 1..=3 {
+    tab.press_in(css(".pieces tbody tr:nth-child({row}) .link"), "enter")
+    expect_picked_in_window(tab, height)
+  }
+
+  // This goes to the pit's southern edge, and then to its northern one.
+  tab.press_in(level_400, "enter")
+  for key in List.filled(7, "down") + List.filled(14, "up") {
+    tab.press(key)
+    expect_picked_in_window(tab, height)
+  }
+
+  // At the edge there's no next block, but the key still finds this one.
+  tab.scroll_by(css(".picked"), 0.0, 5000.0)
+  tab.press("up")
+  expect_picked_in_window(tab, height)
+}
+
+test "in any low window, Tab to a level shows the block that it outlines" {
+  set_time_limit(120s)
+  (width, height) = low_windows[each(0..5)]
+  tab = open_tab("/?level=400")
+  tab.resize(width, height)
+  for _ in 0..each(0, 3) { tab.click("Zoom in") }
+  for (start, key) in [("Plan of the pit", "tab"), ("Zoom out", "shift+tab")] {
+    tab.focus(start)
+    while not tab.is_focused(level_400) { tab.press(key) }
+    expect_in_window(tab, css(".entry"), height)
+  }
+}
+
+test "the close-up's heading stays in a low window, beside a block at the foot of the plan" {
+  (width, height) = each((932, 430), (1440, 450))
+  tab = open_tab("/")
+  tab.resize(width, height)
+  tab.press_in(level_400, "enter")
+  for _ in 0..6 { tab.press("down") }
+  expect_picked_in_window(tab, height)
+  expect_in_window(tab, css(".inspector header"), height)
+}
+
+test "choosing the picked block's level doesn't scroll back to it" {
+  tab = open_on_phone("/")
+  tab.resize(844, 390)
+  tab.tap("400-E9")
+  tab.tap("400 level")
+  wait(1s)
+  expect tab.count(css(".inspector")) == 1
+  expect_in_window(tab, "400 level", 390)
+}
