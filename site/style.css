@@ -51,12 +51,12 @@ html, body { background: var(--paper); }
 /* The filters and the day apply to the whole page, so they stay in sight where there's room. */
 @media (width >= 68rem) {
   .masthead { position: sticky; top: 0; z-index: 5; background: var(--paper); }
-  html { scroll-padding-top: 4rem; }
+  html { --masthead-room: 4rem; scroll-padding-top: var(--masthead-room); }
 }
 
 /* At these widths, the filters can give the masthead a second row. */
 @media (68rem <= width < 80rem) {
-  html:has(.choices button) { scroll-padding-top: 6rem; }
+  html:has(.choices button) { --masthead-room: 6rem; }
 }
 
 .masthead h1 { display: flex; align-items: center; gap: 0.5rem; margin: 0; font-size: 1.35rem; }

@@ -30,7 +30,7 @@ pub var inspected: Place? = none
 // The table's row that last opened the close-up, or none if a level's picture did.
 pub var opening_row: Misplaced? = none
 
-// Counts the times that a block was picked, so that the plan finds it again if it's the same one.
+// Counts the picks and the arrow keys, so that the plan finds a block again if it's the same one.
 pub var picks = 0
 
 pub live blocks = @mine.blocks()
@@ -59,6 +59,7 @@ pub fn stop_inspecting() { @inspected = none }
 pub fn inspect_neighbour(east: Int, south: Int) {
   next = @inspected?.moved(east, south) else return
   if @mine.block_at(next) is not none { @inspected = next }
+  @picks += 1
 }
 
 pub fn colour_by(next: Colouring) { @colouring = next }

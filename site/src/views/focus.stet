@@ -1,5 +1,6 @@
 // Where the keyboard's focus goes in and around the plan, and how it's kept in sight.
 import browser
+import page
 import ../dashboard
 import ../rules/parcel { Level }
 
@@ -36,6 +37,15 @@ pub fn tab_to_level(event: KeyEvent) -> Bool {
 fn next_stop(step: Int) -> Element? {
   stops = document.query_selector_all(".pit :is([tabindex='0'], button:enabled)")
   stops.get(try stops.find_where(it => it.matches(":focus")) + step)
+}
+
+// Scrolls the page, if it must, until what's between these two heights is in the window and below
+// the masthead. If it can't all fit, its top does.
+pub fn scroll_to_span(top: F64, bottom: F64) {
+  masthead = page.rect(".masthead") else panic("the page has a masthead")
+  room_above = top - max(0.0, masthead.y + masthead.height)
+  overshoot = max(0.0, bottom - F64(Window.size().1))
+  window.scroll_by(top: min(overshoot, room_above))
 }
 
 // A zoomed level is larger than the plan's frame, so the frame stands for it.

@@ -12,6 +12,12 @@
 .over { position: absolute; top: 1.5rem; left: 0; width: min(21.5rem, 50%); }
 .over.right { right: 0; left: auto; }
 
+/* A low window may have scrolled down to the block, so the close-up follows, as far as the zoom buttons. */
+@media (height < 50rem) {
+  .over { bottom: 3rem; pointer-events: none; }
+  .over > :global(aside) { position: sticky; top: var(--masthead-room, 0.5rem); pointer-events: auto; }
+}
+
 .framed { position: relative; }
 .level-ring { display: none; position: absolute; inset: 0; border: 2px solid var(--ring); pointer-events: none; }
 .pit:has(.benches :global(:focus-visible)) .level-ring { display: block; }

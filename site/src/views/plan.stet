@@ -10,6 +10,9 @@ import ./bench { BenchPlan, Hatch }
 import ./focus
 import ./inspector { Inspector }
 
+// The pixels that are kept clear above and below a block, so that all of its outline shows.
+const outline_room = 6.0
+
 pub view Plan() {
   <section class="panel plan" id="plan" aria-label="Plan">
     <header>
@@ -41,39 +44,46 @@ view Pit(only_level: Level?) {
   var zoom = Zoom()
   var picked_x = 0.5
   var focused: Level? = none
+  var earlier_picks = dashboard.picks
 
   // Where the block that Enter would pick is, while a zoomed plan is showing it after a Tab.
   var entry_x: F64? = none
   live is_zoomed = @zoom.scale > 1.0
   live benches = dashboard.mine.benches.filter(it => (only_level else it.level) == it.level)
 
-  // The table and the arrow keys can pick a block that the zoom has left out of the frame.
+  // The table and the arrow keys can pick a block that the zoom has left out of the frame, or
+  // that's out of the window.
   task keep_block_in_sight {
-    restart on dashboard.inspected, dashboard.picks
+    restart on dashboard.picks
 
     await next_draw()
     spot = spot_of(".picked") else return
     @picked_x = spot.middle.x
     @zoom = zoom_to_show(spot, @zoom)
+
+    // Choosing a level starts this task too, and mustn't scroll away from the bar that was pressed.
+    if dashboard.picks > @earlier_picks { scroll_to_spot(spot, @zoom) }
   }
 
-  action pan_to_entry() {
+  action show_entry() {
     restart if running
-
-    if not @is_zoomed { return }
 
     // The level that had the focus has yet to hear that it lost it.
     await next_draw()
     spot = spot_of(".bench :focus .entry") else return
-    @entry_x = spot.middle.x
-    @zoom = zoom_to_show(spot, Zoom(@zoom.scale, spot.middle.x, spot.middle.y))
+    if @is_zoomed {
+      @entry_x = spot.middle.x
+      @zoom = zoom_to_show(spot, Zoom(@zoom.scale, spot.middle.x, spot.middle.y))
+    }
+
+    scroll_to_spot(spot, @zoom)
   }
 
   <div
     class="pit"
     class.zoomed={@is_zoomed}
     style.--thinning={1.0 / @zoom.scale.sqrt()}
-    on.keydown={if focus.tab_to_level(event) { pan_to_entry() }}
+    on.keydown={if focus.tab_to_level(event) { show_entry() }}
   >
     <div class="framed">
       <Zoomable label="Plan of the pit" zoom={edit @zoom}>
@@ -136,6 +146,15 @@ fn zoom_to_show(spot: Spot, zoom: Zoom) -> Zoom {
 
   y = if down <= reach - spot.half_height { zoom.y } else { spot.middle.y }
   Zoom(zoom.scale, x.clamp(reach, 1.0 - reach), y.clamp(reach, 1.0 - reach))
+}
+
+// A pan takes a moment, so this works out where the block will be once the plan has this zoom.
+fn scroll_to_spot(spot: Spot, zoom: Zoom) {
+  frame = page.rect(".zoomable-frame") else panic("the plan has a frame")
+  picture_height = frame.height * zoom.scale
+  middle = frame.y + frame.height / 2.0 + (spot.middle.y - zoom.y) * picture_height
+  reach = spot.half_height * picture_height + outline_room
+  focus.scroll_to_span(middle - reach, middle + reach)
 }
 
 const legend_fates: List<Fate> = mistakes + [Fate.ore_milled, Fate.waste_dumped]
