@@ -40,13 +40,8 @@ html, body { background: var(--paper); }
 
 .page main { display: grid; grid-template-columns: minmax(0, 1fr); gap: 1rem; }
 
-.masthead {
-  display: flex;
-  flex-wrap: wrap;
-  align-items: center;
-  gap: 0.5rem 1rem;
-  padding-block: 0.7rem;
-}
+.masthead, .subject { display: flex; flex-wrap: wrap; align-items: center; gap: 0.5rem 1rem; }
+.masthead { padding-block: 0.7rem; }
 
 /* The filters and the day apply to the whole page, so they stay in sight where there's room. */
 @media (width >= 68rem) {
@@ -117,7 +112,15 @@ i, .keeps-colour { print-color-adjust: exact; forced-color-adjust: none; }
 @media (width < 68rem) {
   .workbench { grid-template-columns: minmax(0, 1fr); }
   .controls { grid-template-columns: repeat(auto-fit, minmax(min(22rem, 100%), 1fr)); }
-  .masthead { padding-bottom: 1rem; }
+
+  /* The guide's button has a column to itself, so the filters wrap before they reach it. */
+  .masthead {
+    display: grid;
+    grid-template: "subject guide" "timeline timeline" / minmax(0, 1fr) auto;
+    align-items: start;
+    column-gap: 0.25rem;
+    padding-bottom: 1rem;
+  }
 }
 
 @media (width < 30rem) {

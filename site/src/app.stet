@@ -17,8 +17,10 @@ import ./views/tips { Tips }
 view Page() {
   <div class="page" on.keydown.escape={dashboard.stop_inspecting()}>
     <header class="masthead">
-      <h1><Icon name={icons.pickaxe}/>"Ore Sent to Waste"</h1>
-      <Choices/>
+      <div class="subject">
+        <h1><Icon name={icons.pickaxe}/>"Ore Sent to Waste"</h1>
+        <Choices/>
+      </div>
       <Timeline/>
       <GuideButton/>
     </header>

@@ -24,5 +24,5 @@ footer { display: flex; justify-content: end; }
 .dug { grid-area: 2 / 2 / 5 / 4; align-items: end; border-radius: 0 0 0.5rem 0.5rem; }
 
 @media (width < 68rem) {
-  .opener { position: absolute; top: 0.65rem; right: 0.75rem; }
+  .opener { grid-area: guide; }
 }

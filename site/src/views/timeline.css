@@ -4,5 +4,5 @@ input { flex: 1; min-width: 0; }
 .day { flex: none; width: 6.4rem; font-size: 0.875rem; font-weight: 600; }
 
 @media (width < 68rem) {
-  .timeline { flex-basis: 100%; max-width: none; }
+  .timeline { grid-area: timeline; max-width: none; margin-left: 0; }
 }
