@@ -7,23 +7,25 @@ shows where ore was dumped, where waste was milled, and what each mistake cost.
 It's a web page with no server, written in Stet. Stet's pages are experimental, and this one has
 only been tried in Chromium.
 
-    stet run --watch    # serves it at http://127.0.0.1:8080, and needs Node 22.15 or later
-    stet test           # runs the tests, most of them in Chromium
-    stet prove          # proves the claims
-    stet release        # writes the site to site/dist
+    stet run --watch      # serves it at http://127.0.0.1:8080, and needs Node 22.15 or later
+    stet test             # runs the tests, most of them in Chromium
+    stet test --scripts   # also checks a printout and high contrast
+    stet prove            # proves the claims
+    stet release          # writes the site to site/dist
 
 ## Using it
 
 - **Drag the cut-off,** the least grade that's worth milling, to see which mistakes were built into
   the plan and which came from digging off the line.
 - **Set the gold price,** in whole dollars a gram from 20 to 300, **and the recovery,** in whole
-  percent from 50 to 100. They start at 100 and 90. While a field holds anything else, a message
-  gives its range, and the figures keep the last good value.
+  percent from 50 to 100. They start at 100 and 90. While a field holds anything else, the figures
+  keep the last good value, and a message names it: "Enter whole dollars, 20 to 300. Using $31."
 - **Press a bar** for a level, a shift or an excavator to filter the page. Press it again to
   let it go. Dug rock that a shift or an excavator leaves out is blank, as the legend then says.
 - **Pick a block** on the plan or in the table to see its pieces. The arrow keys move to the next,
-  and a zoomed plan follows.
-- **Tab to a level,** and the block that Enter would pick is outlined. A zoomed plan pans to it.
+  and a zoomed plan follows. The page scrolls, if it must, until the outlined block is wholly in
+  the window, and clear of the masthead and the close-up.
+- **Tab to a level,** and the block that Enter would pick is outlined, and brought into sight too.
 - **Close the close-up** by a key from inside it, and the focus goes back to the name or the level
   that last opened it. If the table no longer shows that name, it goes to the block's level. The
   plan doesn't move, so when it's zoomed, its frame names the level that has the focus.
@@ -36,6 +38,24 @@ only been tried in Chromium.
   table of misplaced pieces to download. The address keeps the filters, the cut-off, the day, the
   price and the recovery, so it can be shared.
 - Any change of one of those puts the table back on page 1, with the same sorting and rows per page.
+- **Rest the mouse on a ribbon or a bar** for its tonnes. The tooltip closes if that figure changes,
+  as in a replay, and opens again when the mouse comes back.
+- **Print it, or use high contrast,** and the swatches and bars keep the plan's colours. There the
+  chosen bar has a ring, and the others aren't faded. A panel is kept on one sheet if it fits.
+
+## Limits
+
+- The least width is 360 px.
+- A window that's 340 px high has room for any block. In a lower one, a block that's zoomed all the
+  way in may not fit, and then its top shows.
+- Where the close-up is below the plan, as on a narrow phone, a low window shows the block first,
+  and the close-up may need a scroll. On a zoomed plan, the zoom buttons can cover part of a block.
+- A scroll that starts on the day's slider pauses a replay.
+- A pinch or a press on a slider moves it, even a press on the cut-off's handle.
+- The address takes the cut-off in hundredths, as in `cutoff=95`, and ignores `0.95`.
+- The waterfall's steps of gold are each rounded, so they may miss their total.
+- Four buttons drop the keyboard's focus when they're pressed: "Clear filters", a filter's own button
+  in the masthead, the headline's crew, and "Use the plan's 0.80".
 
 ## What counts as what
 
@@ -79,9 +99,9 @@ recovery, to the nearest dollar, halves up. Every total is a sum of these whole 
 
 The ticket left these open, so they're decisions:
 
-- A field takes effect at each key, so typing 301 passes through a good price of 30. Spaces around a
-  number are ignored. An entry that's refused, or that gives the value already in force, leaves the
-  table on its page.
+- A field takes effect at each key, so typing 301 passes through a good price of 30, which its
+  message then names. Spaces around a number are ignored. An entry that's refused, or that gives the
+  value already in force, leaves the table on its page.
 - With no shift or excavator chosen, no crew is marked. With just one of them chosen, three are, and
   pressing one of those chooses it.
 - Grade, Gold or Dollars isn't kept in the address, just as the plan's colouring isn't.
@@ -150,21 +170,27 @@ one, panics and isn't weighed. These are only tested:
   takes its averages from the proved function. Page tests read back the figures, the labels, the
   shapes on the plan and the charts' shapes, and compare them with a plain model in
   site/src/reading.tests. That model starts from the same split blocks, which the strips check.
-- **Phones and keyboards:** that the picked block stays in sight at four widths, that a
-  scroll by a finger changes nothing, and that no figure needs a mouse. Also that the keyboard never
-  loses the focus by opening or closing the close-up, that the focus is then in the window, and that
-  Tab shows each level's block. A crew keeps the focus when it's pressed or the list is reordered,
-  and the largest sums and the levels' rows fit a width of 360, where the table scrolls sideways.
-  The focus's outlines have only been looked at. Touch is Chromium's imitation of it, and no real
-  phone or screen reader has been tried.
+- **That a figure is for the choices on show:** the dollars are for the price and recovery that the
+  fields or their messages give, and no tooltip keeps an old figure.
+- **Paper and high contrast,** by test/print_and_contrast.mjs. In six scenes, each swatch and bar has
+  its colour, and each label has a contrast of 4.5 or more. High contrast is Chromium's imitation of
+  it, and the paper is its PDF. Where the sheets break has only been looked at.
+- **Phones and keyboards:** that the picked block stays in sight at four widths and in five low
+  windows, that nothing in the masthead overlaps from 360 px up, that a scroll by a finger changes
+  no figure, and that no figure needs a mouse. Also that the keyboard never loses the focus by
+  opening or closing the close-up, that the focus is then in the window, and that Tab shows each
+  level's block. A crew keeps the focus when it's pressed or the list is reordered, and the largest
+  sums and the levels' rows fit a width of 360, where the table scrolls sideways. The focus's
+  outlines have only been looked at. Touch is Chromium's imitation of it, and no real phone or
+  screen reader has been tried.
 
 ## The code
 
 In site/src/, rules/ has the accounts and the geometry, made_up/ invents the mine from a fixed seed,
 and drawing/ lays out paths and charts. None of those has any state. dashboard.stet holds what the
-person has chosen, and views/ draws it. views/focus.stet moves the keyboard's focus, by the browser's
-own API. rules/totals.stet and rules/balance.stet only state claims, and rules/proofs/ has the
-longer lemmas.
+person has chosen, and views/ draws it. views/focus.stet moves the keyboard's focus and scrolls the
+page, and views/tips.stet closes an old tooltip, both by the browser's own API. rules/totals.stet and
+rules/balance.stet only state claims, and rules/proofs/ has the longer lemmas.
 
 The page uses Stet's look, data table, zoomable, dialog, tooltips and icons. It leaves out:
 
