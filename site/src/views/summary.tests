@@ -222,7 +222,7 @@ test "a new price changes the dollars alone, and a slip after it changes nothing
   expect_summary(tab, dug_entries(), 80)
   for slip in ["301", "12.5", ""] {
     paste_over(tab, "Gold price", slip)
-    expect tab.is_visible("Enter whole dollars, 20 to 300")
+    expect tab.is_visible("Enter whole dollars, 20 to 300. Using $120.")
     expect tab.texts(css(".bill b")) == ["$1,832,888"]
   }
 }
