@@ -173,8 +173,8 @@ one, panics and isn't weighed. These are only tested:
 - **That a figure is for the choices on show:** the dollars are for the price and recovery that the
   fields or their messages give, and no tooltip keeps an old figure.
 - **Paper and high contrast,** by test/print_and_contrast.mjs. In six scenes, each swatch and bar has
-  its colour, and each label has a contrast of 4.5 or more. High contrast is Chromium's imitation of
-  it, and the paper is its PDF. Where the sheets break has only been looked at.
+  its colour, and each label but a disabled button's has a contrast of 4.5 or more. High contrast is
+  Chromium's imitation of it, and the paper is its PDF. Where sheets break has only been looked at.
 - **Phones and keyboards:** that the picked block stays in sight at four widths and in five low
   windows, that nothing in the masthead overlaps from 360 px up, that a scroll by a finger changes
   no figure, and that no figure needs a mouse. Also that the keyboard never loses the focus by
