@@ -68,6 +68,16 @@ test "one filter marks three crews, and pressing one of them chooses it and keep
   expect filters(tab) == ["410 level"] and rows(tab) == before
 }
 
+test "the headline's crew is marked in the list, which can let it go and keep the level" {
+  tab = open_tab("/?level=400")
+  expect tab.has_text(css(".headline p"), "Wombat on night shift strayed most, with 9.7%")
+  expect rows(tab)[0].starts_with("Wombat on evening shift") and nets(tab)[0] == 25_115
+  tab.click("Wombat on night shift")
+  expect tab.texts(css(".bill b")) == ["$44,738"] and marked(tab) == ["Wombat on night shift"]
+  tab.click(crew("Wombat on night shift"))
+  expect tab.texts(css(".bill b")) == ["$304,139"] and filters(tab) == ["400 level"]
+}
+
 test "the list follows the level, the day, the cut-off and the prices, and ties keep a fixed order" {
   tab = open_tab("/?level=390&day=14&cutoff=95&price=137&recovery=83")
   expect tab.texts(css(".crew .name, .crew .net")).chunks(2).map(cells => cells.join(" ")) == [

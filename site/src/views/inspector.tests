@@ -88,6 +88,17 @@ test "the close-up gives a lucky piece's saving, and follows the cut-off and the
   }
 }
 
+test "a block stays picked, with all of its pieces, when the filter leaves out its crew" {
+  tab = wide_tab()
+  tab.click("400-E9")
+  tab.click("Mole")
+  expect tab.has_text(css(".facts"), "Badger")
+  expect_picked_in_sight(tab)
+  expect tab.texts(css(".inspector li:has(.stake) .what"))
+    == ["Ore lost by the plan", "Ore milled by luck"]
+  expect stakes(tab) == ["605 t", "Cost $11,979", "14 t", "Saved $277"]
+}
+
 test "a close-up with three sums of money leaves the zoom buttons clear" {
   tab = open_tab("/?level=410")
   tab.resize(each(660, 1100, 1300), 900)

@@ -84,6 +84,17 @@ test "the download's costs are whole dollars, halves up, and add up to the summa
   expect lost.has("420-F3 327 33845") and lost.has("420-E13 213 0")
 }
 
+test "the download follows all that's in the address" {
+  tab = open_tab("/?level=420&excavator=badger&cutoff=100&price=150&recovery=80")
+  tab.click("Download CSV")
+  file = tab.downloads()[0]
+  rows = csv.rows(file.text(), ',')[1..]
+  expect file.name == "misplaced-rock.csv"
+  expect rows[0].join(",")
+    == "420-N5,Waste milled by the plan,570,0.98,558.60,3,Evening shift,Badger,1368"
+  expect rows.size == 44 and rows.sum(row => whole_number(row[8])) == 186_566
+}
+
 test "the table follows the level that's chosen" {
   tab = open_tab("/?level=390")
   expected = wrongly_sent(dug_entries().filter(it => it.level == 390), 80)
