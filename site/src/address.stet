@@ -4,8 +4,9 @@ import router
 import ./drawing/curves { Cutoff }
 import ./made_up/geology { planned_cutoff }
 import ./made_up/mine { Day, last_day }
+import ./rules/crew { Excavator, Shift }
 import ./rules/filter { Filter }
-import ./rules/parcel { Excavator, Level, Shift }
+import ./rules/parcel { Level }
 import ./rules/prices { Price, Prices, Recovery, usual_prices }
 
 pub data Choices { filter: Filter, cutoff: Cutoff, day: Day, prices: Prices }

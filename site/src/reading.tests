@@ -27,8 +27,8 @@ pub fn entries() -> List<Entry> {
     block: block.place.name(),
     level: block.place.level.elevation,
     day: block.dig?.day else never_dug,
-    shift: block.dig?.shift.name else "",
-    excavator: block.dig?.excavator.name else "",
+    shift: block.dig?.crew.shift.name else "",
+    excavator: block.dig?.crew.excavator.name else "",
     tonnes: piece.tonnes,
     grade: block.grade,
     area: area_of(piece.patch.shards),

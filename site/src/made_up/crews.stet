@@ -1,8 +1,9 @@
 // The made-up crews: who dug where and when, and how far each strayed from the planned line.
 import random { Rng }
 import ../rules/block { Place }
+import ../rules/crew { Crew, Excavator, Shift }
 import ../rules/geometry { Point, Polygon }
-import ../rules/parcel { Dig, Excavator, Level, Shift }
+import ../rules/parcel { Dig, Level }
 
 // The surveyors pick up a point this often along a line, in metres.
 const survey_spacing = 2.5
@@ -15,8 +16,10 @@ pub fn scheduled_dig(place: Place) -> Dig {
   shifts_before = 12 * depth + (place.column + lag) / 2
   Dig {
     day: 1 + shifts_before / 3,
-    shift: Shift.all[shifts_before % 3],
-    excavator: Excavator.all[(lane + depth) % 3],
+    crew: Crew {
+      excavator: Excavator.all[(lane + depth) % 3],
+      shift: Shift.all[shifts_before % 3],
+    },
   }
 }
 
@@ -38,7 +41,8 @@ table unsteadiness(shift: Shift) -> F64 {
 
 fn stray(edit rng: Rng, level: Level, point: Point, outward: Point) -> Point {
   dig = scheduled_dig(Place.at(level, point) else panic("every planned line is on the grid"))
-  (habit(dig.excavator, outward) + outward * (0.7 * rng.normal())) * unsteadiness(dig.shift)
+  (habit(dig.crew.excavator, outward) + outward * (0.7 * rng.normal()))
+    * unsteadiness(dig.crew.shift)
 }
 
 // The line that the crews dig when they're given this clockwise one.

@@ -3,9 +3,10 @@
 import ./block { Block, all_parcels, parcels_of }
 import ./bridge { Stage }
 import ./charges { Charge, charges, strayed, strayed_by_fate }
+import ./crew { Crew, all_crews }
 import ./filter { Filter }
 import ./misplaced { charged, misplaced_pieces }
-import ./parcel { Destination, Excavator, Fate, Parcel, Shift, fate_when, mistakes }
+import ./parcel { Destination, Fate, Parcel, fate_when, mistakes }
 import ./prices { Prices }
 import ./rock { Grade }
 import ./stakes { Stakes, staked }
@@ -107,18 +108,18 @@ pub proof fn cost_is_the_same_everywhere(
 // The matching crews' net costs are what the plan's promise earns less what the mill's feed earns.
 pub proof fn crews_add_up(parcels: [Parcel], filter: Filter, cutoff: Grade, prices: Prices) {
   spec stakes = Stakes(filter.apply(parcels), cutoff, prices)
-  spec crews = charges(parcels, filter.level, cutoff, prices)
-  claim crews.sum(crew => if crew.matches(filter) { crew.cost - crew.saved } else { 0 })
+  spec all = charges(parcels, filter.level, cutoff, prices)
+  claim all.sum(it => if filter.admits_crew(it.crew) { it.cost - it.saved } else { 0 })
     == Stage.planned.earnings(stakes) - Stage.received.earnings(stakes)
 
   sum_by_crew(
-    crews,
-    crew => if crew.matches(filter) { crew.cost - crew.saved } else { 0 },
-    (excavator, shift) => {
-      own = Filter { level: filter.level, shift, excavator }
+    all,
+    it => if filter.admits_crew(it.crew) { it.cost - it.saved } else { 0 },
+    crew => {
+      own = Filter { level: filter.level, shift: crew.shift, excavator: crew.excavator }
       net = strayed(parcels, own, cutoff, prices, false)
         - strayed(parcels, own, cutoff, prices, true)
-      if is_kept(filter, excavator, shift) { net } else { 0 }
+      if is_kept(filter, crew) { net } else { 0 }
     },
   )
   strayed_by_crew(parcels, filter, cutoff, prices, false)

@@ -1,8 +1,9 @@
+import ./crew { Crew }
 import ./geometry { polygon }
 import ./strips { Ruling, expect_split_by }
 
 const corner_place = Place { level: :second, column: 0, row: 0 }
-const third_day = Dig { day: 3, shift: :night, excavator: :mole }
+const third_day = Dig { day: 3, crew: Crew { excavator: :mole, shift: :night } }
 
 fn rectangle(west: F64, north: F64, east: F64, south: F64) -> Polygon {
   polygon([(west, north), (east, north), (east, south), (west, south)])

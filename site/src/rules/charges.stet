@@ -1,12 +1,13 @@
-// What each crew's digging cost. A crew is one excavator on one shift.
+// What each crew's digging cost.
+import ./crew { Crew, all_crews }
 import ./filter { Filter }
-import ./parcel { Excavator, Level, Parcel, Shift }
+import ./parcel { Level, Parcel }
 import ./prices { Prices, Stake }
 import ./rock { Grade }
 import ./stakes { Stakes, staked }
 
 // `cost` is that of the crew's digging mistakes, and `saved` is what its luck saved.
-pub data Charge { excavator: Excavator, shift: Shift, cost: Stake, saved: Stake }
+pub data Charge { crew: Crew, cost: Stake, saved: Stake }
 
 pub fn Charge.net(self) -> Int { @cost - @saved }
 
@@ -35,50 +36,45 @@ pub spec fn Charge.is_fair(
   cutoff: Grade,
   prices: Prices,
 ) -> Bool {
-  own = Filter { level, shift: @shift, excavator: @excavator }
+  own = Filter { level, shift: @crew.shift, excavator: @crew.excavator }
   @cost == strayed(parcels, own, cutoff, prices, false)
     and @saved == strayed(parcels, own, cutoff, prices, true)
 }
 
 spec fn Charge.comes_before(self, other: Charge) -> Bool {
   if @net() != other.net() { return @net() > other.net() }
-  if @excavator != other.excavator { return Int(@excavator) < Int(other.excavator) }
-  Int(@shift) <= Int(other.shift)
+  if @crew.excavator != other.crew.excavator {
+    return Int(@crew.excavator) < Int(other.crew.excavator)
+  }
+
+  Int(@crew.shift) <= Int(other.crew.shift)
 }
 
 // Of the filters, this is given only the level, so the other two can't change it.
 pub fn charges(parcels: [Parcel], level: Level?, cutoff: Grade, prices: Prices) -> List<Charge> {
-  claim every excavator: Excavator {
-    every shift: Shift {
-      result.count(it => it.excavator == excavator and it.shift == shift) == 1
-    }
-  }
-
+  claim every crew: Crew { result.count(it => it.crew == crew) == 1 }
   claim every charge in result { charge.is_fair(parcels, level, cutoff, prices) }
   claim every i in 1..result.size { result[i - 1].comes_before(result[i]) }
 
-  Excavator.all
-    .flat_map(
-      excavator => Shift.all.map(shift => Charge(parcels, level, excavator, shift, cutoff, prices))
-    )
-    .sorted_by(charge => (-charge.net(), Int(charge.excavator), Int(charge.shift)))
+  all_crews
+    .map(crew => Charge(parcels, level, crew, cutoff, prices))
+    .sorted_by(charge => (-charge.net(), Int(charge.crew.excavator), Int(charge.crew.shift)))
 }
 
 fn Charge.new(
   parcels: [Parcel],
   level: Level?,
-  excavator: Excavator,
-  shift: Shift,
+  crew: Crew,
   cutoff: Grade,
   prices: Prices,
 ) -> Charge {
-  claim result.excavator == excavator and result.shift == shift
+  claim result.crew == crew
   claim result.is_fair(parcels, level, cutoff, prices)
 
-  own = Filter { level, shift, excavator }
+  own = Filter { level }.only_crew(crew)
   stakes = Stakes(own.apply(parcels), cutoff, prices)
   proof strayed_by_fate(parcels, own, cutoff, prices)
-  Charge { excavator, shift, cost: stakes.by_digging(), saved: stakes.saved() }
+  Charge { crew, cost: stakes.by_digging(), saved: stakes.saved() }
 }
 
 pub proof fn strayed_by_fate(parcels: [Parcel], filter: Filter, cutoff: Grade, prices: Prices) {
@@ -91,23 +87,5 @@ pub proof fn strayed_by_fate(parcels: [Parcel], filter: Filter, cutoff: Grade, p
 
   if parcels.size > 0 {
     strayed_by_fate(parcels[..parcels.size - 1], filter, cutoff, prices)
-  }
-}
-
-// Whether the filter keeps this crew's rock. One with no shift and no excavator keeps every crew's.
-pub fn Charge.matches(self, filter: Filter) -> Bool {
-  (filter.shift else @shift) == @shift and (filter.excavator else @excavator) == @excavator
-}
-
-pub fn Charge.is_chosen(self, filter: Filter) -> Bool {
-  filter.shift == @shift and filter.excavator == @excavator
-}
-
-// Chooses this crew, or lets its shift and its excavator go if it's already chosen.
-pub fn Charge.toggle(self, filter: Filter) -> Filter {
-  if @is_chosen(filter) {
-    Filter { level: filter.level }
-  } else {
-    Filter { level: filter.level, shift: @shift, excavator: @excavator }
   }
 }

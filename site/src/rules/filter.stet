@@ -1,7 +1,8 @@
 // Choosing rock by its level, its shift and its excavator.
 import ./block { Block }
+import ./crew { Crew, Excavator, Shift }
 import ./ledger { Ledger, holds, tally }
-import ./parcel { Dig, Excavator, Fate, Level, Parcel, Shift }
+import ./parcel { Dig, Fate, Level, Parcel }
 import ./rock { Grade, Measure }
 
 pub table Chart | label: Str {
@@ -63,12 +64,27 @@ pub fn Filter.toggled(self, chart: Chart, group: Group) -> Filter {
   if @has(group) { @without(chart) } else { @only(group) }
 }
 
+// The one crew that's chosen, if both its shift and its excavator are.
+pub fn Filter.crew(self) -> Crew? { Crew { excavator: try @excavator, shift: try @shift } }
+
+// Whether a shift or an excavator is chosen.
+pub fn Filter.leaves_out_crews(self) -> Bool { @shift is not none or @excavator is not none }
+
+pub fn Filter.only_crew(self, crew: Crew) -> Filter {
+  Filter { level: @level, shift: crew.shift, excavator: crew.excavator }
+}
+
+// Chooses a crew, or lets its shift and its excavator go if it's already chosen.
+pub fn Filter.toggled_crew(self, crew: Crew) -> Filter {
+  if @crew() == crew { Filter { level: @level } } else { @only_crew(crew) }
+}
+
 // Rock has to match every choice. Rock in the ground has no crew yet, so only its level can leave
 // it out.
 pub spec fn Filter.matches(self, level: Level, dig: Dig?) -> Bool {
   is_on_level = @level is none or @level == some(level)
-  is_on_shift = dig is none or @shift is none or @shift == dig?.shift
-  is_by_excavator = dig is none or @excavator is none or @excavator == dig?.excavator
+  is_on_shift = dig is none or @shift is none or @shift == dig?.crew.shift
+  is_by_excavator = dig is none or @excavator is none or @excavator == dig?.crew.excavator
   is_on_level and is_on_shift and is_by_excavator
 }
 
@@ -76,7 +92,10 @@ fn Filter.admits(self, level: Level, dig: Dig?) -> Bool {
   claim result == @matches(level, dig)
 
   if @level is some(chosen) and chosen != level { return false }
-  crew = dig else return true
+  @admits_crew(dig?.crew else return true)
+}
+
+pub fn Filter.admits_crew(self, crew: Crew) -> Bool {
   (@shift else crew.shift) == crew.shift and (@excavator else crew.excavator) == crew.excavator
 }
 

@@ -1,5 +1,5 @@
 fn lost(tonnes: Int, level: Level, shift: Shift, excavator: Excavator) -> Parcel {
-  dig = Dig { day: 1, shift, excavator }
+  dig = Dig { day: 1, crew: Crew { excavator, shift } }
   Parcel { level, tonnes, grade: 200, planned: :mill, whereabouts: :hauled(dig, :dump) }
 }
 
@@ -31,4 +31,14 @@ test "choosing a group twice lets it go, and choosing another replaces it" {
   expect night == Filter { level: :first, shift: :night }
   expect night.toggled(:shift, :shift(:night)) == Filter { level: :first }
   expect night.toggled(:shift, :shift(:day)) == Filter { level: :first, shift: :day }
+}
+
+test "choosing a crew keeps the level, and choosing it again lets just the crew go" {
+  crew = Crew { excavator: :mole, shift: :night }
+  night = Filter { level: :first, shift: :night }
+  expect night.crew() is none and night.leaves_out_crews() and night.admits_crew(crew)
+  expect night.toggled_crew(crew) == Filter { level: :first, shift: :night, excavator: :mole }
+  expect night.toggled_crew(crew).crew() == crew
+  expect night.toggled_crew(crew).toggled_crew(crew) == Filter { level: :first }
+  expect not Filter { level: :first }.leaves_out_crews()
 }

@@ -1,22 +1,20 @@
 // Finds the crew that the surveyors should talk to first.
+import ./crew { Crew, all_crews }
 import ./filter { Filter }
 import ./ledger { every_tonne_is_somewhere, only_dug_rock_is_judged, tally }
-import ./parcel { Excavator, Parcel, Shift }
+import ./parcel { Parcel }
 
-// A crew is one excavator on one shift.
-pub data Crew { excavator: Excavator, shift: Shift, off_line: Int, dug: Int }
-  where 0 <= off_line <= dug
+// The tonnes that a crew dug, and how many of them went off the line.
+pub data Accuracy { crew: Crew, off_line: Int, dug: Int } where 0 <= off_line <= dug
 
-spec fn is_by(parcel: Parcel, excavator: Excavator, shift: Shift) -> Bool {
-  parcel.dig() is some(dig) and dig.excavator == excavator and dig.shift == shift
+spec fn is_by(parcel: Parcel, crew: Crew) -> Bool { parcel.dig() is some(dig) and dig.crew == crew }
+
+spec fn dug_by(parcels: [Parcel], crew: Crew) -> Int {
+  parcels.sum(p => if is_by(p, crew) { p.amount(:tonnes) } else { 0 })
 }
 
-spec fn dug_by(parcels: [Parcel], excavator: Excavator, shift: Shift) -> Int {
-  parcels.sum(p => if is_by(p, excavator, shift) { p.amount(:tonnes) } else { 0 })
-}
-
-spec fn off_line_by(parcels: [Parcel], excavator: Excavator, shift: Shift) -> Int {
-  parcels.sum(p => if is_by(p, excavator, shift) and p.sent_to() != some(p.planned) {
+spec fn off_line_by(parcels: [Parcel], crew: Crew) -> Int {
+  parcels.sum(p => if is_by(p, crew) and p.sent_to() != some(p.planned) {
     p.amount(:tonnes)
   } else {
     0
@@ -25,51 +23,47 @@ spec fn off_line_by(parcels: [Parcel], excavator: Excavator, shift: Shift) -> In
 
 // The crew that sent the largest share of its tonnes somewhere other than the plan said. Going by
 // the share keeps a crew from being blamed for digging more. It's none if nobody strayed.
-pub fn least_accurate(parcels: [Parcel]) -> Crew? {
+pub fn least_accurate(parcels: [Parcel]) -> Accuracy? {
   // No crew is named unless it strayed, or for any rock but its own.
-  claim if result is some(crew) {
-    crew.off_line > 0
-      and crew.off_line == off_line_by(parcels, crew.excavator, crew.shift)
-      and crew.dug == dug_by(parcels, crew.excavator, crew.shift)
+  claim if result is some(worst) {
+    worst.off_line > 0
+      and worst.off_line == off_line_by(parcels, worst.crew)
+      and worst.dug == dug_by(parcels, worst.crew)
   }
 
-  claim every excavator: Excavator {
-    every shift: Shift {
-      is_no_worse(off_line_by(parcels, excavator, shift), dug_by(parcels, excavator, shift), result)
-    }
+  claim every crew: Crew {
+    is_no_worse(off_line_by(parcels, crew), dug_by(parcels, crew), result)
   }
 
-  worst_of(
-    Excavator.all.flat_map(excavator => Shift.all.map(shift => Crew(parcels, excavator, shift)))
-  )
+  worst_of(all_crews.map(crew => Accuracy(parcels, crew)))
 }
 
-fn worst_of(crews: [Crew]) -> Crew? {
-  claim if result is some(crew) { crews.has(crew) and crew.off_line > 0 }
-  claim every crew in crews { is_no_worse(crew.off_line, crew.dug, result) }
+fn worst_of(all: [Accuracy]) -> Accuracy? {
+  claim if result is some(found) { all.has(found) and found.off_line > 0 }
+  claim every other in all { is_no_worse(other.off_line, other.dug, result) }
 
-  var worst: Crew? = none
-  for at, crew in crews {
-    invariant every other in crews[..at] { is_no_worse(other.off_line, other.dug, worst) }
+  var worst: Accuracy? = none
+  for at, next in all {
+    invariant every other in all[..at] { is_no_worse(other.off_line, other.dug, worst) }
 
     (off_line, dug) = if worst is some(other) { (other.off_line, other.dug) } else { (0, 1) }
-    if crew.off_line * dug > off_line * crew.dug { worst = crew }
+    if next.off_line * dug > off_line * next.dug { worst = next }
   }
 
   worst
 }
 
-spec fn is_no_worse(off_line: Int, dug: Int, worst: Crew?) -> Bool {
-  if worst is some(crew) { off_line * crew.dug <= crew.off_line * dug } else { off_line == 0 }
+spec fn is_no_worse(off_line: Int, dug: Int, worst: Accuracy?) -> Bool {
+  if worst is some(it) { off_line * it.dug <= it.off_line * dug } else { off_line == 0 }
 }
 
-fn Crew.new(parcels: [Parcel], excavator: Excavator, shift: Shift) -> Crew {
-  claim result.excavator == excavator and result.shift == shift
-  claim result.off_line == off_line_by(parcels, excavator, shift)
-  claim result.dug == dug_by(parcels, excavator, shift)
+fn Accuracy.new(parcels: [Parcel], crew: Crew) -> Accuracy {
+  claim result.crew == crew
+  claim result.off_line == off_line_by(parcels, crew)
+  claim result.dug == dug_by(parcels, crew)
 
   // Any cut-off would do, since none changes where rock went.
-  chosen = Filter { excavator, shift }.apply(parcels)
+  chosen = Filter {}.only_crew(crew).apply(parcels)
   ledger = tally(chosen, 0)
   proof every_tonne_is_somewhere(chosen, 0)
   proof only_dug_rock_is_judged(chosen, 0)
@@ -82,5 +76,5 @@ fn Crew.new(parcels: [Parcel], excavator: Excavator, shift: Shift) -> Crew {
     })
 
   prove dug.amount(:tonnes) == chosen.sum(p => if p.is_dug() { p.amount(:tonnes) } else { 0 })
-  Crew { excavator, shift, off_line: off_line.tonnes, dug: dug.tonnes }
+  Accuracy { crew, off_line: off_line.tonnes, dug: dug.tonnes }
 }

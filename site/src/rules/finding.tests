@@ -1,7 +1,8 @@
+import ./crew { Excavator }
 import ./parcel { Destination, Dig }
 
 fn planned_for_mill(tonnes: Int, excavator: Excavator, to: Destination) -> Parcel {
-  dig = Dig { day: 1, shift: :evening, excavator }
+  dig = Dig { day: 1, crew: Crew { excavator, shift: :evening } }
   Parcel { level: :first, tonnes, grade: 100, planned: :mill, whereabouts: :hauled(dig, to) }
 }
 
@@ -14,7 +15,7 @@ test "the crew with the largest share off the line is named, and not the one wit
   ]
 
   expect least_accurate(parcels)
-    == Crew { excavator: :mole, shift: :evening, off_line: 20, dug: 100 }
+    == Accuracy { crew: Crew { excavator: :mole, shift: :evening }, off_line: 20, dug: 100 }
 }
 
 test "nobody is named if every line was followed" {

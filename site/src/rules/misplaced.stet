@@ -2,8 +2,9 @@
 import csv
 import fields
 import ./block { Block, all_parcels, parcels_of }
+import ./crew { Crew, Excavator, Shift }
 import ./filter { Filter }
-import ./parcel { Dig, Excavator, Fate, Level, Parcel, Shift, mistakes }
+import ./parcel { Dig, Fate, Parcel, mistakes }
 import ./prices { Prices, Stake }
 import ./rock { Grade, Measure, Tonnes }
 
@@ -65,7 +66,7 @@ pub spec fn charged(parcels: [Parcel], filter: Filter, cutoff: Grade, prices: Pr
 pub spec fn Misplaced.is_from(self, block: Block) -> Bool {
   @block == block.place.name()
     and @grade.units == block.grade
-    and block.dig == some(Dig { day: @day, shift: @shift, excavator: @excavator })
+    and block.dig == some(Dig { day: @day, crew: Crew { excavator: @excavator, shift: @shift } })
     and @gold.units == @tonnes * block.grade
     and block.pieces.any(piece => piece.tonnes == @tonnes)
 }
@@ -152,8 +153,8 @@ fn misplaced_in(
       grade: Grams.units(parcel.grade),
       gold: Grams.units(parcel.rock().gold),
       day: dig.day,
-      shift: dig.shift,
-      excavator: dig.excavator,
+      shift: dig.crew.shift,
+      excavator: dig.crew.excavator,
       cost: prices.stake(parcel, cutoff),
     })
   }

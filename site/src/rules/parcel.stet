@@ -1,4 +1,5 @@
 // A parcel is a block, or a piece of one, as the accounts see it. This file says what became of it.
+import ./crew { Crew }
 import ./rock { Grade, Measure, Rock, Tonnes }
 
 pub table Level | label: Str  | elevation: Int {
@@ -8,20 +9,8 @@ pub table Level | label: Str  | elevation: Int {
   fourth        | "390 level" | 390
 }
 
-pub table Shift | label: Str {
-  day           | "Day shift"
-  evening       | "Evening shift"
-  night         | "Night shift"
-}
-
-pub table Excavator | label: Str {
-  badger            | "Badger"
-  mole              | "Mole"
-  wombat            | "Wombat"
-}
-
 // When a block was dug, and by whom.
-pub data Dig { day: Int, shift: Shift, excavator: Excavator }
+pub data Dig { day: Int, crew: Crew }
 
 pub type Destination = mill | dump
 

@@ -1,8 +1,9 @@
 // A handful of parcels whose accounts can be worked out by hand.
+import ./crew { Crew }
 import ./parcel { Destination, Dig, Parcel }
 import ./rock { Grade, Tonnes }
 
-pub const first_dig = Dig { day: 1, shift: :day, excavator: :badger }
+pub const first_dig = Dig { day: 1, crew: Crew { excavator: :badger, shift: :day } }
 
 pub fn hauled(tonnes: Tonnes, grade: Grade, planned: Destination, to: Destination) -> Parcel {
   Parcel { level: :first, tonnes, grade, planned, whereabouts: :hauled(first_dig, to) }

@@ -26,7 +26,7 @@ pub view Crews() {
         <span class="net">"Net cost"</span>
       </div>
       <ol>
-        for charge in @all key "{charge.excavator.name} {charge.shift.name}" {
+        for charge in @all key charge.crew {
           <li><CrewRow charge={charge} scale={@scale}/></li>
         }
       </ol>
@@ -36,9 +36,8 @@ pub view Crews() {
 
 view CrewRow(charge: Charge, scale: Scale) {
   live filter = dashboard.filter
-  live is_marked =
-    (@filter.shift is not none or @filter.excavator is not none) and charge.matches(@filter)
-  live name = "{charge.excavator.label} on {charge.shift.label.lower_ascii()}"
+  live is_marked = @filter.leaves_out_crews() and @filter.admits_crew(charge.crew)
+  live name = charge.crew.name()
   live cost = units.dollars(charge.cost)
   live saved = units.dollars(charge.saved)
   live net = units.dollars(charge.net())
@@ -48,8 +47,8 @@ view CrewRow(charge: Charge, scale: Scale) {
     class.marked={@is_marked}
     aria-label="{@name}: mistakes cost {@cost}, luck saved {@saved}, net cost {@net}"
     aria-description={if @is_marked { "Matches the filter" } else { none }}
-    aria-pressed={charge.is_chosen(@filter)}
-    on.click={dashboard.choose(charge.toggle(@filter))}
+    aria-pressed={@filter.crew() == charge.crew}
+    on.click={dashboard.choose(@filter.toggled_crew(charge.crew))}
   >
     <span class="name">{@name}</span>
     <span class="cost">{@cost}</span>

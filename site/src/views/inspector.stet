@@ -51,7 +51,7 @@ pub view Inspector(block: Block, bench: Bench) {
         </span>
         if @dig is some(dig) {
           <span>"Dug on day {dig.day}"</span>
-          <span>"{dig.excavator.label}, {dig.shift.label.lower_ascii()}"</span>
+          <span>"{dig.crew.excavator.label}, {dig.crew.shift.label.lower_ascii()}"</span>
         } else {
           <span>"Not dug yet"</span>
         }

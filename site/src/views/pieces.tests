@@ -3,7 +3,8 @@ import test_tabs { BrowserTab, css, open_tab, wait }
 import ../reading {
   Entry, Terms, dug_entries, expect_picked_in_sight, number, open_on_phone, weight,
 }
-import ../rules/parcel { Fate, Shift, mistakes }
+import ../rules/crew { Shift }
+import ../rules/parcel { Fate, mistakes }
 
 with test_tabs
 

@@ -173,7 +173,7 @@ view Legend() {
     <li><i class="line-key planned"></i>"Planned line"</li>
     <li><i class="line-key"></i>"Dug line"</li>
     <li><i class="swatch fate-not_dug"></i>{Fate.not_dug.label}</li>
-    if dashboard.filter.shift is not none or dashboard.filter.excavator is not none {
+    if dashboard.filter.leaves_out_crews() {
       <li><i class="swatch left-out"></i>"Left out by the filter"</li>
     }
   </ul>

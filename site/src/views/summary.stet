@@ -1,6 +1,5 @@
 // The headline, and the figures beside it.
 import ../dashboard
-import ../rules/filter { Filter }
 import ../rules/finding { least_accurate }
 import ../rules/ledger { Ledger }
 import ../rules/parcel { Fate }
@@ -77,22 +76,14 @@ fn comparison(received: Grade, planned: Grade) -> Text {
 }
 
 view Finding() {
-  live is_one_crew = dashboard.filter.shift is not none and dashboard.filter.excavator is not none
   live worst = least_accurate(dashboard.chosen_parcels)
 
-  if not @is_one_crew and @worst is some(crew) {
+  if dashboard.filter.crew() is none and @worst is some(worst) {
     "The excavator "
-    <button
-      class="link"
-      on.click={dashboard.choose(Filter {
-        ..dashboard.filter,
-        shift: crew.shift,
-        excavator: crew.excavator,
-      })}
-    >
-      "{crew.excavator.label} on {crew.shift.label.lower_ascii()}"
+    <button class="link" on.click={dashboard.choose(dashboard.filter.only_crew(worst.crew))}>
+      {worst.crew.name()}
     </button>
-    " strayed most, with {units.percent(crew.off_line, crew.dug)} of its rock off the line."
+    " strayed most, with {units.percent(worst.off_line, worst.dug)} of its rock off the line."
   }
 }
 

@@ -54,12 +54,9 @@ proof fn strayed_by_crew(
   prices: Prices,
   is_lucky: Bool,
 ) {
-  claim strayed(parcels, filter, cutoff, prices, is_lucky) == Excavator.all.sum(excavator => {
-    Shift.all.sum(shift => if is_kept(filter, excavator, shift) {
-      strayed(parcels, Filter { level: filter.level, shift, excavator }, cutoff, prices, is_lucky)
-    } else {
-      0
-    })
+  claim strayed(parcels, filter, cutoff, prices, is_lucky) == all_crews.sum(crew => {
+    own = Filter { level: filter.level, shift: crew.shift, excavator: crew.excavator }
+    if is_kept(filter, crew) { strayed(parcels, own, cutoff, prices, is_lucky) } else { 0 }
   })
 
   if parcels.size > 0 {
@@ -67,16 +64,18 @@ proof fn strayed_by_crew(
   }
 }
 
-spec fn is_kept(filter: Filter, excavator: Excavator, shift: Shift) -> Bool {
+spec fn is_kept(filter: Filter, crew: Crew) -> Bool {
+  Crew { excavator, shift } = crew
   (filter.shift else shift) == shift and (filter.excavator else excavator) == excavator
 }
 
-// A sum over a list of crews goes by how often each crew is in it.
-proof fn sum_by_crew(crews: [Charge], f: fn(Charge) -> Int, g: fn(Excavator, Shift) -> Int) {
-  require every crew in crews { f(crew) == g(crew.excavator, crew.shift) }
-  claim crews.sum(f) == Excavator.all.sum(excavator => Shift.all.sum(shift => {
-    crews.count(it => it.excavator == excavator and it.shift == shift) * g(excavator, shift)
-  }))
+// A sum over a list of charges goes by how often each crew is in it.
+proof fn sum_by_crew(all: [Charge], f: fn(Charge) -> Int, g: fn(Crew) -> Int) {
+  require every charge in all { f(charge) == g(charge.crew) }
+  claim all.sum(f) == all_crews.sum(crew => all.count(it => it.crew == crew) * g(crew))
 
-  if crews.size > 0 { sum_by_crew(crews[..crews.size - 1], f, g) }
+  if all.last() is some(last) {
+    sum_by_crew(all[..all.size - 1], f, g)
+    prove g(last.crew) == all_crews.sum(crew => if crew == last.crew { g(crew) } else { 0 })
+  }
 }
