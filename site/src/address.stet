@@ -1,10 +1,10 @@
 // Keeps the filters, the cut-off, the day and the prices in the page's address, so that a link or a
 // reload shows the same figures.
 import router
-import ./drawing/curves { Cutoff }
 import ./made_up/geology { planned_cutoff }
 import ./made_up/mine { Day, last_day }
 import ./rules/crew { Excavator, Shift }
+import ./rules/cutoff { Cutoff }
 import ./rules/filter { Filter }
 import ./rules/parcel { Level }
 import ./rules/prices { Price, Prices, Recovery, usual_prices }

@@ -1,12 +1,9 @@
 // The chart of misplaced tonnes against the cut-off. Lost ore rises above its axis, and unwanted
 // waste hangs below it.
+import ../rules/cutoff { least_cutoff, most_cutoff }
 import ../rules/geometry { Point, Polygon }
 import ../rules/ledger { Ledger, tally }
 import ../rules/parcel { Fate, Parcel }
-
-pub const least_cutoff = 40
-pub const most_cutoff = 140
-pub type Cutoff = Int where least_cutoff <= it <= most_cutoff
 
 pub const width = 400.0
 

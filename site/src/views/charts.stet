@@ -53,7 +53,7 @@ view BarRow(bar: Bar, longest: Int) {
     aria-label={bar.group.label()}
     aria-description="{units.tonnes(@lost)} of ore lost, {units.tonnes(@unwanted)} of waste milled, {@off_line} off line"
     aria-pressed={dashboard.filter.has(bar.group)}
-    on.click={dashboard.choose(dashboard.filter.toggled(bar.chart, bar.group))}
+    on.click={dashboard.set_filter(dashboard.filter.toggled(bar.chart, bar.group))}
   >
     <span class="name">{bar.group.label()}</span>
     <span class="lost">{units.tonnes(@lost)}</span>
@@ -91,7 +91,7 @@ pub view Choices() {
         <button
           class="small"
           aria-label="Stop filtering by {group.label()}"
-          on.click={dashboard.choose(dashboard.filter.without(chart))}
+          on.click={dashboard.set_filter(dashboard.filter.without(chart))}
         >
           {group.label()} <Icon name={icons.x}/>
         </button>
@@ -100,7 +100,9 @@ pub view Choices() {
     if dashboard.filter == Filter {} {
       <p>"Planned against dug, in a made-up gold mine"</p>
     } else {
-      <button class="small ghost" on.click={dashboard.choose(Filter {})}>"Clear filters"</button>
+      <button class="small ghost" on.click={dashboard.set_filter(Filter {})}>
+        "Clear filters"
+      </button>
     }
   </div>
 }

@@ -48,7 +48,7 @@ view CrewRow(charge: Charge, scale: Scale) {
     aria-label="{@name}: mistakes cost {@cost}, luck saved {@saved}, net cost {@net}"
     aria-description={if @is_marked { "Matches the filter" } else { none }}
     aria-pressed={@filter.crew() == charge.crew}
-    on.click={dashboard.choose(@filter.toggled_crew(charge.crew))}
+    on.click={dashboard.set_filter(@filter.toggled_crew(charge.crew))}
   >
     <span class="name">{@name}</span>
     <span class="cost">{@cost}</span>

@@ -1,8 +1,9 @@
 // The cut-off, which is dragged across a chart of what each choice of it would count as misplaced.
 import ../dashboard
-import ../drawing/curves { Curves, least_cutoff, most_cutoff, reach, width, x_of }
+import ../drawing/curves { Curves, reach, width, x_of }
 import ../drawing/paths { path_of }
 import ../made_up/geology { planned_cutoff }
+import ../rules/cutoff { least_cutoff, most_cutoff }
 import ../rules/ledger { Ledger }
 import ../rules/parcel { mistakes }
 import ../units

@@ -80,7 +80,7 @@ view Finding() {
 
   if dashboard.filter.crew() is none and @worst is some(worst) {
     "The excavator "
-    <button class="link" on.click={dashboard.choose(dashboard.filter.only_crew(worst.crew))}>
+    <button class="link" on.click={dashboard.set_filter(dashboard.filter.only_crew(worst.crew))}>
       {worst.crew.name()}
     </button>
     " strayed most, with {units.percent(worst.off_line, worst.dug)} of its rock off the line."
