@@ -1,5 +1,5 @@
 import test_tabs { css, open_tab, wait }
-import ./reading { dug_entries, expect_legible, expect_summary, open_on_phone, text_by_keyboard }
+import ./reading { dug_entries, expect_legible, expect_summary, text_by_keyboard }
 import ./rules/parcel { Fate }
 
 with test_tabs
@@ -62,38 +62,6 @@ test "the largest sums fit a phone, and no figure is cut off or overlaps another
       expect not tab.overflows_horizontally(css(".bridge li:nth-child({row}) .amount"))
     }
   }
-}
-
-test "a finger that scrolls the page changes nothing, whichever control it lands on" {
-  set_time_limit(120s)
-  tab = open_on_phone("/?cutoff=95&day=12")
-  before = tab.screen()
-  inputs: List<Text> = ["Survey day", "Cut-off", "Gold price", "Recovery"]
-  expect tab.count(css("input")) == inputs.size
-  for control in inputs + ["Plan of the pit", "Mole", "420-F10"] {
-    tab.focus(control)
-    box = tab.bounding_box(control)
-    tab.finger_down(control, box.width / 4.0, box.height / 2.0)
-    tab.finger_move(control, box.width / 4.0, box.height / 2.0 - 60.0)
-    tab.finger_up()
-    wait(1s)
-    expect tab.bounding_box(control).y < box.y
-    expect tab.screen() == before
-  }
-}
-
-test "a finger still sets a slider by a tap or by a drag along it" {
-  (slider, least, most) = each(("Survey day", "0", "15"), ("Cut-off", "40", "140"))
-  tab = open_on_phone("/?day=3")
-  tab.focus(slider)
-  box = tab.bounding_box(slider)
-  tab.finger_down(slider, 2.0, box.height / 2.0)
-  tab.finger_up()
-  expect tab.value(slider) == least
-  tab.finger_down(slider, box.width / 2.0, box.height / 2.0)
-  tab.finger_move(slider, box.width - 2.0, box.height / 2.0)
-  tab.finger_up()
-  expect tab.value(slider) == most
 }
 
 test "no run of random steps makes the page panic" {

@@ -1,5 +1,5 @@
 import ../rules/block { parcels_of, side }
-import ../rules/geometry { Point, Polygon }
+import ../rules/geometry { Polygon }
 import ../rules/ledger { tally }
 import ../rules/strips { Ruling, expect_split_by }
 

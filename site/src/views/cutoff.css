@@ -14,10 +14,10 @@ text { fill: var(--muted-foreground); font-size: 11px; font-variant-numeric: tab
 .knob { fill: var(--card); stroke: var(--foreground); stroke-width: 2; }
 .grip rect { fill: var(--foreground); }
 .grip text { fill: var(--card); font-size: 12.5px; font-weight: 600; text-anchor: middle; }
-.plot:has(input:focus-visible) .grip rect { stroke: var(--ring); stroke-width: 3; }
+.plot:has(.slider:focus-visible) .grip rect { stroke: var(--ring); stroke-width: 3; }
 
 /* The plot runs from 48 to 448 of the picture's 460 units, and the slider is half a thumb longer at each end. */
-.plot input {
+.slider {
   --thumb: 2rem;
   position: absolute;
   inset: 0 auto 0 calc(100% * 48 / 460 - var(--thumb) / 2);
@@ -33,8 +33,8 @@ text { fill: var(--muted-foreground); font-size: 11px; font-variant-numeric: tab
   touch-action: pan-y;
 }
 
-.plot input::-webkit-slider-thumb { width: var(--thumb); height: 12rem; border: 0; appearance: none; }
-.plot input::-moz-range-thumb { width: var(--thumb); height: 12rem; border: 0; }
+.slider::-webkit-slider-thumb { width: var(--thumb); height: 12rem; border: 0; appearance: none; }
+.slider::-moz-range-thumb { width: var(--thumb); height: 12rem; border: 0; }
 
 .blame { margin: 0; font-size: 0.8125rem; }
 

@@ -7,6 +7,7 @@ import ../rules/cutoff { least_cutoff, most_cutoff }
 import ../rules/ledger { Ledger }
 import ../rules/parcel { mistakes }
 import ../units
+import ./slider { Slider }
 
 // The room around the plot, for its labels. cutoff.css lines the slider up with these.
 const left = 48.0
@@ -15,9 +16,6 @@ const top = 46.0
 const bottom = 38.0
 
 pub view CutoffChart() {
-  // A slider moves as soon as a finger lands, so it's put back if the finger goes on to scroll.
-  // So is the table's page.
-  var before_touch = (dashboard.cutoff, dashboard.table_query.page)
   live curves = Curves(dashboard.chosen_parcels)
 
   <section class="panel cutoff" aria-label="Cut-off chart">
@@ -55,19 +53,14 @@ pub view CutoffChart() {
       </svg>
 
       // The browser's own slider lies unseen over the plot, and brings its keys and its touch.
-      <input
-        type="range"
+      <Slider
+        class="slider"
         aria-label="Cut-off"
         aria-valuetext={units.grade(dashboard.cutoff)}
         min={least_cutoff}
         max={most_cutoff}
-        value={dashboard.cutoff}
-        on.input={dashboard.set_cutoff(value)}
-        on.pointerdown={@before_touch = (dashboard.cutoff, dashboard.table_query.page)}
-        on.pointercancel={
-          dashboard.set_cutoff(@before_touch.0)
-          dashboard.turn_to_page(@before_touch.1)
-        }
+        position={dashboard.cutoff}
+        on.slide={dashboard.set_cutoff(value)}
       />
     </div>
     <p class="blame" role="status">{blame(dashboard.accounts)}</p>

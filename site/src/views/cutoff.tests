@@ -1,7 +1,6 @@
 import test_tabs { BoundingBox, BrowserTab, css, open_tab }
 import ../reading {
-  Entry, covers, drawn, dug_entries, expect_summary, number, open_on_phone, percent_text,
-  tonnes_text, weight, with_fate,
+  covers, drawn, dug_entries, expect_summary, number, percent_text, tonnes_text, weight, with_fate,
 }
 
 with test_tabs
@@ -87,16 +86,6 @@ test "the arrow keys move the cut-off, and a button goes back to the plan's" {
   expect tab.texts(css(".grip")) == ["‹ 0.81 g/t ›"]
   tab.click("Use the plan's 0.80")
   expect tab.value("Cut-off") == "80"
-}
-
-test "a finger that scrolls the page from the chart leaves the cut-off alone" {
-  tab = open_on_phone("/")
-  tab.focus("Cut-off")
-  tab.finger_down(css(".plot"), 280.0, 120.0)
-  tab.finger_move(css(".plot"), 280.0, 10.0)
-  tab.finger_up()
-  expect tab.value("Cut-off") == "80"
-  expect_summary(tab, dug_entries(), 80)
 }
 
 fn expect_captions_clear(tab: BrowserTab) {

@@ -1,8 +1,6 @@
 import csv
 import test_tabs { BrowserTab, css, open_tab, wait }
-import ../reading {
-  Entry, Terms, dug_entries, expect_picked_in_sight, number, open_on_phone, weight,
-}
+import ../reading { Entry, Terms, dug_entries, expect_picked_in_sight, number, open_on_phone }
 import ../rules/crew { Shift }
 import ../rules/parcel { Fate, mistakes }
 
