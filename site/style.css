@@ -40,23 +40,6 @@ html, body { background: var(--paper); }
 
 .page main { display: grid; grid-template-columns: minmax(0, 1fr); gap: 1rem; }
 
-.masthead, .subject { display: flex; flex-wrap: wrap; align-items: center; gap: 0.5rem 1rem; }
-.masthead { padding-block: 0.7rem; }
-
-/* The filters and the day apply to the whole page, so they stay in sight where there's room. */
-@media (width >= 68rem) {
-  .masthead { position: sticky; top: 0; z-index: 5; background: var(--paper); }
-  html { --masthead-room: 4rem; scroll-padding-top: var(--masthead-room); }
-}
-
-/* At these widths, the filters can give the masthead a second row. */
-@media (68rem <= width < 80rem) {
-  html:has(.choices button) { --masthead-room: 6rem; }
-}
-
-.masthead h1 { display: flex; align-items: center; gap: 0.5rem; margin: 0; font-size: 1.35rem; }
-.masthead h1 svg { color: var(--primary-text); }
-
 .workbench { display: grid; grid-template-columns: minmax(0, 1fr) clamp(25rem, 32vw, 30rem); gap: 1rem; }
 
 .controls { display: grid; grid-template-columns: minmax(0, 1fr); gap: 1rem; }
@@ -112,15 +95,6 @@ i, .keeps-colour { print-color-adjust: exact; forced-color-adjust: none; }
 @media (width < 68rem) {
   .workbench { grid-template-columns: minmax(0, 1fr); }
   .controls { grid-template-columns: repeat(auto-fit, minmax(min(22rem, 100%), 1fr)); }
-
-  /* The guide's button has a column to itself, so the filters wrap before they reach it. */
-  .masthead {
-    display: grid;
-    grid-template: "subject guide" "timeline timeline" / minmax(0, 1fr) auto;
-    align-items: start;
-    column-gap: 0.25rem;
-    padding-bottom: 1rem;
-  }
 }
 
 @media (width < 30rem) {

@@ -1,12 +1,11 @@
 // A dashboard that compares a mine's planned digging lines with the surveyed ones.
-import icons { Icon }
 import ./dashboard
 import ./views/bridge { Bridge }
-import ./views/charts { Charts, Choices }
+import ./views/charts { Charts }
 import ./views/crews { Crews }
 import ./views/cutoff { CutoffChart }
 import ./views/flow { Flow }
-import ./views/guide { GuideButton }
+import ./views/masthead { Masthead }
 import ./views/pieces { Pieces }
 import ./views/plan { Plan }
 import ./views/sign_off { SignOff }
@@ -16,14 +15,7 @@ import ./views/tips { Tips }
 
 view Page() {
   <div class="page" on.keydown.escape={dashboard.stop_inspecting()}>
-    <header class="masthead">
-      <div class="subject">
-        <h1><Icon name={icons.pickaxe}/>"Ore Sent to Waste"</h1>
-        <Choices/>
-      </div>
-      <Timeline/>
-      <GuideButton/>
-    </header>
+    <Masthead/>
     <main>
       <Summary/>
       <div class="workbench">

@@ -81,44 +81,3 @@ test "whatever a tooltip says can also be read without a mouse" {
   text = text_by_keyboard(tab).lower_ascii()
   expect tips.filter(it => not text.contains(it.lower_ascii())) == []
 }
-
-test "a click at the end of Clear filters clears them, and doesn't open the guide" {
-  (width, query) = each(
-    (776, "level=410&shift=evening&excavator=wombat"),
-    (460, "level=410"),
-    (576, "level=410&shift=night"),
-  )
-  tab = open_tab("/?{query}")
-  tab.resize(width, 800)
-  buttons = tab.bounding_boxes(css(".masthead button"))
-  for i, box in buttons { expect not buttons[..i].any(other => other.overlaps(box)) }
-
-  clear = tab.bounding_box("Clear filters")
-  tab.point_at("Clear filters", clear.width - 3.0, clear.height / 2.0)
-  tab.pointer_down()
-  tab.pointer_up()
-  expect tab.count(css(".choices button")) == 0 and tab.count(css("dialog")) == 0
-}
-
-test "at any width from 360 up, with any number of filters, nothing in the masthead overlaps" {
-  set_time_limit(120s)
-  query = each(
-    "day=0",
-    "level=410",
-    "shift=evening",
-    "level=410&shift=night",
-    "shift=day&excavator=mole",
-    "level=410&shift=evening&excavator=wombat",
-  )
-  tab = open_tab("/?{query}")
-
-  // A step is narrower than any button.
-  for width in 360..=1320 by 20 {
-    tab.resize(width, 200)
-    boxes = tab.bounding_boxes(css(".masthead :is(h1, p, button, input, .day)"))
-    for i, box in boxes {
-      expect 0.0 <= box.x and box.x + box.width <= F64(width)
-      expect not boxes[..i].any(other => other.overlaps(box))
-    }
-  }
-}

@@ -45,10 +45,6 @@
 .side.right { margin: 0 0.3rem 0 1px; box-shadow: -1px 0 var(--input); }
 .side i { height: 0.85rem; background: var(--fate); }
 
-.choices { display: flex; flex-wrap: wrap; gap: 0.35rem; }
-.choices p { margin: 0; color: var(--muted-foreground); font-size: 0.875rem; }
-.choices button:not(.ghost) { border-radius: 1rem; }
-
 @media (forced-colors: active) {
   .bar[aria-pressed="true"] { forced-color-adjust: none; background: Canvas; color: CanvasText; box-shadow: inset 0 0 0 3px Highlight; }
   .lost, .unwanted { color: inherit; }

@@ -1,7 +1,6 @@
 // The charts of level, shift and excavator. Each bar is a button that filters the rest of the page.
-import icons { Icon }
 import ../dashboard
-import ../rules/filter { Bar, Chart, Filter, bars }
+import ../rules/filter { Bar, Chart, bars }
 import ../rules/parcel { Fate }
 import ../units
 
@@ -81,28 +80,4 @@ view Segment(bar: Bar, fate: Fate, longest: Int) {
     style.width="{@percent.round_to(2)}%"
     data-tip="{fate.label}: {units.tonnes(@tonnes)}"
   ></i>
-}
-
-// The choices that are in force, each with a button to let it go.
-pub view Choices() {
-  <div class="choices">
-    for chart in Chart.all {
-      for group in chart.groups() if dashboard.filter.has(group) key group.label() {
-        <button
-          class="small"
-          aria-label="Stop filtering by {group.label()}"
-          on.click={dashboard.set_filter(dashboard.filter.without(chart))}
-        >
-          {group.label()} <Icon name={icons.x}/>
-        </button>
-      }
-    }
-    if dashboard.filter == Filter {} {
-      <p>"Planned against dug, in a made-up gold mine"</p>
-    } else {
-      <button class="small ghost" on.click={dashboard.set_filter(Filter {})}>
-        "Clear filters"
-      </button>
-    }
-  </div>
 }

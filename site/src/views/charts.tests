@@ -81,14 +81,3 @@ test "the charts filter the plan and the summary together" {
 
   expect tab.texts(css(".bar[aria-pressed=true] .name")) == ["410 level", "Night shift", "Mole"]
 }
-
-test "a choice is let go by its bar, by its chip or by clearing them all" {
-  tab = open_tab("/")
-  for bar in ["420 level", "Day shift", "Wombat", "Wombat"] { tab.click(bar) }
-  expect tab.texts(css(".choices button")) == ["420 level", "Day shift", "Clear filters"]
-  tab.click("Stop filtering by 420 level")
-  expect_summary(tab, dug_entries().filter(it => it.shift == "day"), 80)
-  tab.click("Clear filters")
-  expect_summary(tab, dug_entries(), 80)
-  expect tab.count(css(".choices button")) == 0 and tab.count(css(".bench")) == 4
-}

@@ -22,7 +22,3 @@ footer { display: flex; justify-content: end; }
 .ring { z-index: 1; display: flex; justify-content: center; padding: 0.15rem; border: 2px solid var(--foreground); }
 .planned { grid-area: 1 / 1 / 4 / 3; border-style: dashed; border-radius: 0.5rem 0.5rem 0 0; }
 .dug { grid-area: 2 / 2 / 5 / 4; align-items: end; border-radius: 0 0 0.5rem 0.5rem; }
-
-@media (width < 68rem) {
-  .opener { grid-area: guide; }
-}
