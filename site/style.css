@@ -67,6 +67,30 @@ html, body { background: var(--paper); }
 .panel h2 { margin: 0; font-family: var(--font-heading); font-size: 1.15rem; }
 .panel hgroup p { margin: 0; color: var(--muted-foreground); font-size: 0.8125rem; }
 
+/* A chart's bar and a crew are each a row that filters the page. One that matches the filter is marked. */
+.filter-row { border-radius: 0.3rem; cursor: pointer; }
+.filter-row:hover, .filter-row.marked { background: var(--secondary); }
+.filter-row.marked { box-shadow: inset 0 0 0 1.5px var(--foreground); }
+
+/* A faded bar isn't in the plan's colours, so on paper and in high contrast the ring has to do. */
+@media screen and (forced-colors: none) {
+  .filter-rows:has(.marked) .filter-row:not(.marked) .fades { opacity: 0.35; }
+}
+
+@media (forced-colors: active) {
+  .filter-row.marked {
+    --muted-foreground: CanvasText;
+    forced-color-adjust: none;
+    background: Canvas;
+    color: CanvasText;
+    box-shadow: inset 0 0 0 3px Highlight;
+  }
+}
+
+/* A key says what the colours mean. It's a list of swatches with labels, or a line with just one. */
+.key { margin: 0; padding: 0; font-size: 0.8125rem; list-style: none; }
+.key li, p.key { display: flex; align-items: center; gap: 0.45rem; margin: 0; }
+
 .swatch {
   display: inline-block;
   flex: none;
@@ -77,8 +101,8 @@ html, body { background: var(--paper); }
   box-shadow: inset 0 0 0 1px light-dark(#00000018, #ffffff20);
 }
 
-/* Each <i> is a swatch or a bar. Like the plan, it keeps its colour on paper and in high contrast. */
-i, .keeps-colour { print-color-adjust: exact; forced-color-adjust: none; }
+/* Like the plan, a swatch or a bar keeps its colour on paper and in high contrast. So does what's in it. */
+.keeps-colour { print-color-adjust: exact; forced-color-adjust: none; }
 
 @media (forced-colors: active) {
   .swatch { outline: 1px solid CanvasText; }

@@ -112,6 +112,7 @@ view Step(stage: Stage, quantity: Quantity, ledger: Ledger, stakes: Stakes, scal
       }
       if @before is some(from) and @after is some(to) {
         <i
+          class="keeps-colour"
           class.falls={to < from}
           style.left="{scale.percent(min(from, to))}%"
           style.right="{100.0 - scale.percent(max(from, to))}%"

@@ -20,19 +20,9 @@
   height: 1.5rem;
   min-height: 0;
   gap: 0;
-  border-radius: 0.3rem;
   font-size: inherit;
   font-variant-numeric: tabular-nums;
   white-space: nowrap;
-  cursor: pointer;
-}
-
-.bar:hover { background: var(--secondary); }
-.bar[aria-pressed="true"] { background: var(--secondary); box-shadow: inset 0 0 0 1.5px var(--foreground); }
-
-/* A faded bar isn't in the plan's colours, so on paper and in high contrast the ring has to do. */
-@media screen and (forced-colors: none) {
-  .chart:has([aria-pressed="true"]) .bar:not([aria-pressed="true"]) .side { opacity: 0.35; }
 }
 
 .name { text-align: left; }
@@ -44,11 +34,6 @@
 .side.left { flex-direction: row-reverse; margin: 0 1px 0 0.3rem; box-shadow: 1px 0 var(--input); }
 .side.right { margin: 0 0.3rem 0 1px; box-shadow: -1px 0 var(--input); }
 .side i { height: 0.85rem; background: var(--fate); }
-
-@media (forced-colors: active) {
-  .bar[aria-pressed="true"] { forced-color-adjust: none; background: Canvas; color: CanvasText; box-shadow: inset 0 0 0 3px Highlight; }
-  .lost, .unwanted { color: inherit; }
-}
 
 @media (pointer: coarse) {
   .bar { height: 2.25rem; }

@@ -16,7 +16,7 @@ pub view Charts() {
       <p class="hint">"Press a bar to filter"</p>
     </header>
     for chart in Chart.all {
-      <div class="chart chart-{chart.name}" role="group" aria-label={chart.label}>
+      <div class="filter-rows chart-{chart.name}" role="group" aria-label={chart.label}>
         <div class="heads">
           <h3>{chart.label}</h3>
           if chart == :level {
@@ -43,26 +43,28 @@ fn longer_side(bar: Bar) -> Int {
 }
 
 view BarRow(bar: Bar, longest: Int) {
+  live is_chosen = dashboard.filter.has(bar.group)
   live lost = bar.ledger.lost_ore().tonnes
   live unwanted = bar.ledger.milled_waste().tonnes
   live off_line = units.percent(bar.ledger.off_line().tonnes, bar.ledger.dug().tonnes)
 
   <button
-    class="plain bar"
+    class="plain filter-row bar"
+    class.marked={@is_chosen}
     aria-label={bar.group.label()}
     aria-description="{units.tonnes(@lost)} of ore lost, {units.tonnes(@unwanted)} of waste milled, {@off_line} off line"
-    aria-pressed={dashboard.filter.has(bar.group)}
+    aria-pressed={@is_chosen}
     on.click={dashboard.set_filter(dashboard.filter.toggled(bar.chart, bar.group))}
   >
     <span class="name">{bar.group.label()}</span>
     <span class="lost">{units.tonnes(@lost)}</span>
 
     // Digging is next to the axis on both sides, where its lengths are easiest to compare.
-    <span class="side left keeps-colour">
+    <span class="side left fades keeps-colour">
       <Segment bar={bar} fate={:lost_by_digging} longest={longest}/>
       <Segment bar={bar} fate={:lost_by_plan} longest={longest}/>
     </span>
-    <span class="side right keeps-colour">
+    <span class="side right fades keeps-colour">
       <Segment bar={bar} fate={:waste_by_digging} longest={longest}/>
       <Segment bar={bar} fate={:waste_by_plan} longest={longest}/>
     </span>

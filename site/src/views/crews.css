@@ -13,13 +13,7 @@ li { margin: 0; }
 
 .heads { padding-bottom: 0.2rem; color: var(--muted-foreground); font-size: 0.72rem; }
 
-.crew { width: 100%; height: auto; min-height: 1.8rem; border-radius: 0.3rem; font-size: 0.875rem; cursor: pointer; }
-.crew:hover { background: var(--secondary); }
-.crew.marked { background: var(--secondary); box-shadow: inset 0 0 0 1.5px var(--foreground); }
-
-@media screen and (forced-colors: none) {
-  ol:has(.marked) .crew:not(.marked) .track i { opacity: 0.35; }
-}
+.crew { width: 100%; height: auto; min-height: 1.8rem; font-size: 0.875rem; }
 
 .name { grid-area: name; text-align: left; }
 .cost { grid-area: cost; }
@@ -34,11 +28,6 @@ li { margin: 0; }
 .track::before { content: ""; position: absolute; inset: -1px auto -1px var(--zero); border-left: 1px solid var(--input); }
 .track i { position: absolute; inset-block: calc(50% - 0.45rem); background: light-dark(#5c5346, #b9ae9c); }
 .track i.gain { background: light-dark(#359674, #45a56e); }
-
-@media (forced-colors: active) {
-  .crew.marked { forced-color-adjust: none; background: Canvas; color: CanvasText; box-shadow: inset 0 0 0 3px Highlight; }
-  .cost, .saved { color: inherit; }
-}
 
 @media (pointer: coarse) {
   .crew { min-height: 2.25rem; }

@@ -25,7 +25,7 @@ pub view Crews() {
         <span class="saved">"Luck saved"</span>
         <span class="net">"Net cost"</span>
       </div>
-      <ol>
+      <ol class="filter-rows">
         for charge in @all key charge.crew {
           <li><CrewRow charge={charge} scale={@scale}/></li>
         }
@@ -43,7 +43,7 @@ view CrewRow(charge: Charge, scale: Scale) {
   live net = units.dollars(charge.net())
 
   <button
-    class="plain crew"
+    class="plain filter-row crew"
     class.marked={@is_marked}
     aria-label="{@name}: mistakes cost {@cost}, luck saved {@saved}, net cost {@net}"
     aria-description={if @is_marked { "Matches the filter" } else { none }}
@@ -55,6 +55,7 @@ view CrewRow(charge: Charge, scale: Scale) {
     <span class="saved">{@saved}</span>
     <span class="track" style.--zero="{scale.percent(0)}%">
       <i
+        class="fades keeps-colour"
         class.gain={charge.net() < 0}
         style.left="{scale.percent(min(charge.net(), 0))}%"
         style.right="{100.0 - scale.percent(max(charge.net(), 0))}%"

@@ -5,6 +5,5 @@ svg { display: block; width: 100%; max-height: 22rem; margin-block: auto; overfl
 text { fill: var(--muted-foreground); font-size: 12.5px; font-variant-numeric: tabular-nums; }
 text.name { fill: var(--foreground); font-size: 14px; font-weight: 600; }
 text.nothing { font-size: 15px; text-anchor: middle; }
-.in-ground, li { display: flex; align-items: center; gap: 0.45rem; margin: 0; font-size: 0.8125rem; }
 details { margin: 0; font-size: 0.8125rem; }
-ul { margin: 0.25rem 0 0; padding: 0; list-style: none; }
+ul.key { margin-top: 0.25rem; }

@@ -4,6 +4,7 @@ import ../drawing/ribbons { End, gap, height_of, ribbon_path, thickness, width }
 import ../rules/ledger { Ledger }
 import ../rules/parcel { Fate, mistakes }
 import ../units
+import ./swatch { Swatch }
 
 // The room on each side for an end's label.
 const margin = 100.0
@@ -42,15 +43,15 @@ pub view Flow() {
         for end in End.all { <Post end={end} ledger={@accounts}/> }
       }
     </svg>
-    <p class="in-ground">
-      <i class="swatch fate-not_dug"></i>
+    <p class="key in-ground">
+      <Swatch class="fate-not_dug"/>
       <span>{in_ground(@accounts)}</span>
     </p>
     <details>
       <summary>"Each ribbon's tonnes"</summary>
-      <ul>
+      <ul class="key">
         for fate in layers {
-          <li><i class="swatch fate-{fate.name}"></i>{caption(fate, @accounts)}</li>
+          <li><Swatch class="fate-{fate.name}"/>{caption(fate, @accounts)}</li>
         }
       </ul>
     </details>

@@ -7,6 +7,7 @@ import ../rules/block { Block, side }
 import ../rules/parcel { mistakes, strokes_of_luck }
 import ../units
 import ./focus
+import ./swatch { Swatch }
 
 // How much of the ground around the block is shown, in metres.
 const surround = 1.2
@@ -63,7 +64,7 @@ pub view Inspector(block: Block, bench: Bench) {
           fate = parcel.fate(dashboard.cutoff)
           stake = units.dollars(dashboard.prices.stake(parcel, dashboard.cutoff))
           <li>
-            <span class="what"><i class="swatch fate-{fate.name}"></i>{fate.label}</span>
+            <span class="what"><Swatch class="fate-{fate.name}"/>{fate.label}</span>
             <span>{units.tonnes(parcel.tonnes)}</span>
             <span>{units.grams(parcel.rock().gold)}</span>
             if mistakes.has(fate) {

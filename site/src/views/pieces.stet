@@ -5,6 +5,7 @@ import extra/data_table
 import ../dashboard
 import ../rules/misplaced { Misplaced, headings, misplaced_pieces, spreadsheet }
 import ../units
+import ./swatch { Swatch }
 
 const column_fields: List<Text> = [
   "block", "fate", "tonnes", "grade", "gold", "day", "shift", "excavator", "cost",
@@ -66,7 +67,7 @@ view Cell(piece: Misplaced, field: Str) {
       {piece.block}
     </button>
     "fate" => <span class="fate">
-      <i class="swatch fate-{piece.fate.name}"></i>{piece.fate.label}
+      <Swatch class="fate-{piece.fate.name}"/>{piece.fate.label}
     </span>
     "tonnes" => "{piece.tonnes.with_commas()}"
     "grade" => "{units.hundredths(piece.grade.units)}"

@@ -37,13 +37,8 @@
   grid-template-rows: auto auto;
   justify-content: space-between;
   gap: 0.25rem 1rem;
-  margin: 0;
-  padding: 0;
-  font-size: 0.8125rem;
-  list-style: none;
 }
 
-.legend li { display: flex; align-items: center; gap: 0.45rem; margin: 0; }
 .left-out { --fate: var(--card); box-shadow: inset 0 0 0 1px var(--input); }
 .line-key { width: 1.25rem; border-top: 2px solid var(--foreground); }
 .line-key.planned { border-top-style: dashed; }

@@ -9,6 +9,7 @@ import ../units
 import ./bench { BenchPlan, Hatch }
 import ./focus
 import ./inspector { Inspector }
+import ./swatch { Swatch }
 
 // The pixels that are kept clear above and below a block, so that all of its outline shows.
 const outline_room = 6.0
@@ -160,21 +161,21 @@ fn scroll_to_spot(spot: Spot, zoom: Zoom) {
 const legend_fates: List<Fate> = mistakes + [Fate.ore_milled, Fate.waste_dumped]
 
 view Legend() {
-  <ul class="legend" aria-label="Legend">
+  <ul class="key legend" aria-label="Legend">
     if dashboard.colouring == :fate {
       for fate in legend_fates {
-        <li><i class="swatch fate-{fate.name}"></i>{fate.label}</li>
+        <li><Swatch class="fate-{fate.name}"/>{fate.label}</li>
       }
     } else {
       for shade in 0..shade_floors.size {
-        <li><i class="swatch shade-{shade}"></i>{shade_label(shade)}</li>
+        <li><Swatch class="shade-{shade}"/>{shade_label(shade)}</li>
       }
     }
-    <li><i class="line-key planned"></i>"Planned line"</li>
-    <li><i class="line-key"></i>"Dug line"</li>
-    <li><i class="swatch fate-not_dug"></i>{Fate.not_dug.label}</li>
+    <li><i class="keeps-colour line-key planned"></i>"Planned line"</li>
+    <li><i class="keeps-colour line-key"></i>"Dug line"</li>
+    <li><Swatch class="fate-not_dug"/>{Fate.not_dug.label}</li>
     if dashboard.filter.leaves_out_crews() {
-      <li><i class="swatch left-out"></i>"Left out by the filter"</li>
+      <li><Swatch class="left-out"/>"Left out by the filter"</li>
     }
   </ul>
 }

@@ -1,9 +1,7 @@
 .sign-off.single { align-self: start; }
 
-ol, ul { margin: 0; padding: 0; list-style: none; }
-li, li p { margin: 0; }
-
-ol { display: grid; gap: 0.8rem; }
+ol { display: grid; gap: 0.8rem; margin: 0; padding: 0; list-style: none; }
+ol li, li p { margin: 0; }
 ol li { display: grid; gap: 0.2rem; font-variant-numeric: tabular-nums; white-space: nowrap; }
 
 .whole { display: flex; align-items: baseline; gap: 0.6rem; font-size: 0.875rem; }
@@ -16,8 +14,7 @@ ol li { display: grid; gap: 0.2rem; font-variant-numeric: tabular-nums; white-sp
 
 .parts { display: flex; flex-wrap: wrap; justify-content: space-between; gap: 0 0.5rem; font-size: 0.78rem; }
 
-.key { display: grid; grid-template-columns: auto auto; gap: 0.25rem 1.5rem; margin-top: auto; padding-top: 0.2rem; font-size: 0.8125rem; }
-.key li { display: flex; align-items: center; gap: 0.45rem; }
+.key { display: grid; grid-template-columns: auto auto; gap: 0.25rem 1.5rem; margin-top: auto; padding-top: 0.2rem; }
 
 @container (width >= 36rem) {
   .key { display: flex; }

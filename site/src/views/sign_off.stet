@@ -4,6 +4,7 @@ import ../rules/parcel { Fate }
 import ../rules/rock { Tonnes }
 import ../rules/sign_off { LevelOre, ore_by_level }
 import ../units
+import ./swatch { Swatch }
 
 const key_fates: List<Fate> = [:ore_milled, :lost_by_plan, :lost_by_digging, :not_dug]
 
@@ -23,7 +24,7 @@ pub view SignOff() {
     </ol>
     <ul class="key" aria-hidden="true">
       for fate in key_fates {
-        <li><i class="swatch fate-{fate.name}"></i>{fate.label}</li>
+        <li><Swatch class="fate-{fate.name}"/>{fate.label}</li>
       }
     </ul>
   </section>
@@ -51,7 +52,7 @@ view LevelRow(ore: LevelOre) {
 }
 
 view Segment(fate: Fate, tonnes: Tonnes) {
-  <i class="fate-{fate.name}" style.flex-grow={tonnes}></i>
+  <i class="keeps-colour fate-{fate.name}" style.flex-grow={tonnes}></i>
 }
 
 view Part(tonnes: Tonnes, words: Str) {

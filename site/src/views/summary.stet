@@ -98,7 +98,10 @@ view Mistake(title: Str, note: Str, total: Rock, cost: Stake, by_plan: Fate, by_
     <p class="total"><b>{units.tonnes(total.tonnes)}</b> " " <span>{note}</span></p>
     <div class="split-bar" aria-hidden="true">
       for (fate, _) in @causes key fate {
-        <i class="fate-{fate.name}" style.flex-grow={dashboard.accounts.of(fate).tonnes}></i>
+        <i
+          class="keeps-colour fate-{fate.name}"
+          style.flex-grow={dashboard.accounts.of(fate).tonnes}
+        ></i>
       }
     </div>
     <ul>
