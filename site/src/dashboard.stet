@@ -5,7 +5,6 @@ import ./made_up/mine { Day, Mine, last_day, page_seed }
 import ./rules/block { Place, parcels_of }
 import ./rules/cutoff { Cutoff }
 import ./rules/filter { Filter }
-import ./rules/misplaced { Misplaced }
 import ./rules/prices { Prices }
 import ./rules/stakes { Stakes }
 
@@ -22,12 +21,6 @@ pub var colouring = Colouring.fate
 // The table's order and page.
 pub var table_query = Query { page_size: 10 }
 pub var inspected: Place? = none
-
-// The table's row that last opened the close-up, or none if a level's picture did.
-pub var opening_row: Misplaced? = none
-
-// Counts the picks and the arrow keys, so that the plan finds a block again if it's the same one.
-pub var picks = 0
 
 // Each is read by itself, so a change of one doesn't work out again what follows from the others.
 pub live filter = @choices.filter
@@ -66,23 +59,8 @@ pub fn set_day(day: Day) {
 
 fn show_day(day: Day) { change_to(Choices { ..@choices, day }) }
 
-// The close-up takes the focus, so that its arrow keys work at once.
-pub fn inspect(place: Place, row: Misplaced? = none) {
-  @inspected = place
-  @opening_row = row
-  @picks += 1
-  Window.focus("inspector")
-}
-
+pub fn inspect(place: Place) { @inspected = place }
 pub fn stop_inspecting() { @inspected = none }
-
-// Moves the close-up to a neighbouring block, unless the pit ends there.
-pub fn inspect_neighbour(east: Int, south: Int) {
-  next = @inspected?.moved(east, south) else return
-  if @mine.block_at(next) is not none { @inspected = next }
-  @picks += 1
-}
-
 pub fn colour_by(next: Colouring) { @colouring = next }
 pub fn set_table_query(next: Query) { @table_query = next }
 pub fn turn_to_page(page: Int) { @table_query = @table_query.with_page(page) }

@@ -6,6 +6,7 @@ import ../rules/block { Block, Place, columns, rows, side }
 import ../rules/geometry { Point }
 import ../rules/parcel { Fate }
 import ../units
+import ./focus
 
 const margin = 3.0
 const width = F64(columns) * side + 2.0 * margin
@@ -26,7 +27,7 @@ pub view BenchPlan(bench: Bench, on.focus, on.blur) {
 
   fn pick(place: Place?) {
     if place is some(other) and place != dashboard.inspected {
-      dashboard.inspect(other)
+      focus.open_inspector(other)
     } else {
       dashboard.stop_inspecting()
     }
@@ -49,8 +50,8 @@ pub view BenchPlan(bench: Bench, on.focus, on.blur) {
       on.pointermove={@pointed = place_under(event)}
       on.pointerleave={@pointed = none}
       on.click={pick(place_under(event))}
-      on.keydown.enter.prevent={dashboard.inspect(@middle)}
-      on.keydown.space.prevent={dashboard.inspect(@middle)}
+      on.keydown.enter.prevent={focus.open_inspector(@middle)}
+      on.keydown.space.prevent={focus.open_inspector(@middle)}
     >
       <path class="floor" d={@squares}/>
       match dashboard.colouring {

@@ -7,6 +7,7 @@ import ../rules/block { Block, side }
 import ../rules/parcel { mistakes, strokes_of_luck }
 import ../units
 import ./focus
+import ./sight
 import ./swatch { Swatch }
 
 // How much of the ground around the block is shown, in metres.
@@ -17,7 +18,7 @@ pub view Inspector(block: Block, bench: Bench) {
 
   // A button that's pressed by a key counts no clicks.
   fn close(event: PointerEvent) {
-    if event.click_count == 0 { focus.leave_close_up() } else { dashboard.stop_inspecting() }
+    if event.click_count == 0 { focus.leave_inspector() } else { dashboard.stop_inspecting() }
   }
 
   <aside
@@ -26,11 +27,11 @@ pub view Inspector(block: Block, bench: Bench) {
     tabindex="-1"
     aria-label="Block {block.place.name()}"
     aria-live="polite"
-    on.keydown.escape={focus.leave_close_up()}
-    on.keydown.left.prevent={dashboard.inspect_neighbour(-1, 0)}
-    on.keydown.right.prevent={dashboard.inspect_neighbour(1, 0)}
-    on.keydown.up.prevent={dashboard.inspect_neighbour(0, -1)}
-    on.keydown.down.prevent={dashboard.inspect_neighbour(0, 1)}
+    on.keydown.escape={focus.leave_inspector()}
+    on.keydown.left.prevent={inspect_neighbour(-1, 0)}
+    on.keydown.right.prevent={inspect_neighbour(1, 0)}
+    on.keydown.up.prevent={inspect_neighbour(0, -1)}
+    on.keydown.down.prevent={inspect_neighbour(0, 1)}
   >
     <header>
       <h3>"Block {block.place.name()}"</h3>
@@ -82,6 +83,13 @@ pub view Inspector(block: Block, bench: Bench) {
       </li>
     </ul>
   </aside>
+}
+
+// Moves the close-up to a neighbouring block, unless the pit ends there.
+fn inspect_neighbour(east: Int, south: Int) {
+  next = dashboard.inspected?.moved(east, south) else return
+  if dashboard.mine.block_at(next) is not none { dashboard.inspect(next) }
+  sight.show_picked_block()
 }
 
 view CloseUp(block: Block, bench: Bench) {

@@ -5,6 +5,8 @@ import extra/data_table
 import ../dashboard
 import ../rules/misplaced { Misplaced, headings, misplaced_pieces, spreadsheet }
 import ../units
+import ./focus
+import ./sight
 import ./swatch { Swatch }
 
 const column_fields: List<Text> = [
@@ -81,6 +83,6 @@ view Cell(piece: Misplaced, field: Str) {
 
 fn show_on_plan(piece: Misplaced) {
   block = dashboard.blocks.first_where(it => it.place.name() == piece.block) else return
-  Window.scroll_to("plan")
-  dashboard.inspect(block.place, row: piece)
+  sight.scroll_to_plan()
+  focus.open_inspector(block.place, row: piece)
 }

@@ -1,4 +1,6 @@
-// A small square of one of the plan's colours. Its class names a fate or a shade.
+// A small square of one of the plan's colours.
+
 pub view Swatch(...i) {
+  // The caller's class names the fate or the shade.
   <i class="swatch keeps-colour" ...></i>
 }
