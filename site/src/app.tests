@@ -1,6 +1,8 @@
 import test_tabs { css, open_tab, wait }
-import ./reading { dug_entries, expect_legible, expect_summary, text_by_keyboard }
 import ./rules/parcel { Fate }
+import ./testing/layout { expect_legible }
+import ./testing/model { dug_entries }
+import ./testing/reading { expect_summary, text_by_keyboard }
 
 with test_tabs
 

@@ -1,5 +1,6 @@
 import test_tabs { BrowserTab, css, open_tab, wait }
-import ./reading { plan_view }
+import ./testing/driving { open_wide }
+import ./testing/layout { plan_view }
 
 with test_tabs
 
@@ -51,8 +52,7 @@ test "the address keeps the day that a replay reached, but not the colouring or 
 }
 
 test "a new level starts the plan's zoom afresh, and no other choice moves the plan" {
-  tab = open_tab("/")
-  tab.resize(1440, 900)
+  tab = open_wide("/")
   for _ in 0..2 { tab.click("Zoom in") }
   zoomed = plan_view(tab)
   tab.click("Night shift")

@@ -1,7 +1,7 @@
 import ../rules/block { parcels_of, side }
-import ../rules/geometry { Polygon }
 import ../rules/ledger { tally }
 import ../rules/strips { Ruling, expect_split_by }
+import ../testing/model { area_of }
 
 test "the last level is part dug, and the others are finished" {
   undug = Mine(page_seed).benches.map(bench => bench.blocks.count(block => block.dig is none))
@@ -41,13 +41,7 @@ test "every line is inside the pit" {
   }
 }
 
-// The area inside an outline, from its corners alone and with no blocks involved.
-fn enclosed(outlines: [Polygon]) -> F64 {
-  var total = 0.0
-  for outline in outlines { total += outline.area() }
-  total
-}
-
+// An outline's area comes from its corners alone, with no blocks involved.
 test "the pieces inside the lines add up to the area that the lines enclose" {
   for bench in Mine(page_seed).benches {
     var planned = 0.0, surveyed = 0.0
@@ -60,8 +54,8 @@ test "the pieces inside the lines add up to the area that the lines enclose" {
     }
 
     // A tonne is about 0.04 square metres, and each piece is rounded to one.
-    expect planned.is_near(enclosed(bench.lines.planned), 0.5)
-    expect surveyed.is_near(enclosed(bench.lines.surveyed), 0.5)
+    expect planned.is_near(area_of(bench.lines.planned), 0.5)
+    expect surveyed.is_near(area_of(bench.lines.surveyed), 0.5)
   }
 }
 

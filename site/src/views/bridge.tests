@@ -1,5 +1,6 @@
 import test_tabs { BrowserTab, css, open_tab }
-import ../reading {
+import ../testing/driving { open_wide }
+import ../testing/model {
   Entry, Terms, dollars_text, dug_entries, earnings, gold_text, grade_text, mean_grade, weight,
 }
 
@@ -52,8 +53,7 @@ test "each row gives the change in the feed's tonnes and in its weighted grade" 
 }
 
 test "each arrow runs between the grades before and after its row, on the labelled scale" {
-  tab = open_tab("/")
-  tab.resize(1440, 900)
+  tab = open_wide("/")
   expect tab.texts(css(".bridge .scale span")) == ["1.80 g/t", "2.15 g/t"]
   track = tab.bounding_boxes(css(".bridge .track"))[0]
   arrows = tab.bounding_boxes(css(".bridge .track i"))

@@ -1,8 +1,9 @@
 import test_tabs { BrowserTab, css, open_tab }
-import ../reading {
-  Entry, covers, dug_entries, expect_summary, mistakes, percent_text, tonnes_text, weight,
-  with_fate,
+import ../testing/driving { open_wide }
+import ../testing/model {
+  Entry, dug_entries, mistakes, off_line, percent_text, tonnes_text, weight, with_fate,
 }
+import ../testing/reading { covers, expect_summary }
 
 with test_tabs
 
@@ -18,7 +19,7 @@ fn groups(shift: Str?, day: Int = 15) -> List<List<Entry>> {
 fn expect_figures(tab: BrowserTab, all: [List<Entry>], cutoff: Int) {
   lost = all.map(group => tonnes_text(group.filter(it => it.grade >= cutoff and not it.is_milled)))
   unwanted = all.map(group => tonnes_text(group.filter(it => it.grade < cutoff and it.is_milled)))
-  rates = all.map(group => percent_text(group.filter(it => it.is_milled != it.is_planned), group))
+  rates = all.map(group => percent_text(off_line(group), group))
   expect tab.texts(css(".bar .lost")) == lost
   expect tab.texts(css(".bar .unwanted")) == unwanted
   expect tab.texts(css(".bar .rate")) == rates
@@ -45,7 +46,7 @@ test "a bar's description and its segments' tips give its own figures" {
   mole = groups(none)[8]
   lost = tonnes_text(mole.filter(it => it.grade >= 80 and not it.is_milled))
   unwanted = tonnes_text(mole.filter(it => it.grade < 80 and it.is_milled))
-  rate = percent_text(mole.filter(it => it.is_milled != it.is_planned), mole)
+  rate = percent_text(off_line(mole), mole)
   expect tab.attribute("Mole", "aria-description")
     == "{lost} of ore lost, {unwanted} of waste milled, {rate} off line"
   expect tab.attribute(css(".bar[aria-label=Mole] .left .fate-lost_by_plan"), "data-tip")
@@ -54,8 +55,7 @@ test "a bar's description and its segments' tips give its own figures" {
 }
 
 test "every segment of every bar is drawn to one scale" {
-  tab = open_tab("/")
-  tab.resize(1440, 900)
+  tab = open_wide("/")
   all = groups(none)
   wombat_waste = with_fate(all[9], 80, "waste_by_digging")
   scale =

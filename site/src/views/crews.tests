@@ -1,5 +1,7 @@
 import test_tabs { BrowserTab, css, open_tab, wait }
-import ../reading { Terms, bill, dollars_text, dug_entries, earnings, expect_in_window, shortfall }
+import ../testing/layout { expect_in_window }
+import ../testing/model { Terms, dollars_text, dug_entries, earnings, off_line, shortfall }
+import ../testing/reading { bill }
 
 with test_tabs
 
@@ -109,7 +111,7 @@ test "each crew's figures match a plain model, as the controls change" {
     for shift in ["day", "evening", "night"] {
       own = dug_entries()
         .filter(it => it.excavator == excavator.lower_ascii() and it.shift == shift)
-      cost = shortfall(own.filter(it => it.is_planned != it.is_milled), terms)
+      cost = shortfall(off_line(own), terms)
       net = earnings(own.filter(it => it.is_planned), terms)
         - earnings(own.filter(it => it.is_milled), terms)
       figures = [cost, cost - net, net].map(dollars_text).join(" ")

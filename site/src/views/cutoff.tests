@@ -1,7 +1,7 @@
 import test_tabs { BoundingBox, BrowserTab, css, open_tab }
-import ../reading {
-  covers, drawn, dug_entries, expect_summary, number, percent_text, tonnes_text, weight, with_fate,
-}
+import ../testing/driving { open_wide }
+import ../testing/model { dug_entries, off_line, percent_text, tonnes_text, weight, with_fate }
+import ../testing/reading { covers, drawn, expect_summary, number }
 
 with test_tabs
 
@@ -18,7 +18,7 @@ test "a new cut-off sorts the same tonnes afresh, in the summary and on the plan
   }
 
   wrong = dug.filter(it => (it.grade >= cutoff) != it.is_milled)
-  share = percent_text(wrong.filter(it => it.is_planned != it.is_milled), wrong)
+  share = percent_text(off_line(wrong), wrong)
   expect tab.texts(css(".blame"))
     == ["{tonnes_text(wrong)} went to the wrong place, {share} of it by digging."]
 }
@@ -65,8 +65,7 @@ test "the plan's bands are stacked on the digging's, which start at the axis" {
 }
 
 test "the marker follows the pointer, and stops at the end of the scale" {
-  tab = open_tab("/")
-  tab.resize(1440, 900)
+  tab = open_wide("/")
   plot = tab.bounding_box(css(".plot"))
   tick_x = tab.bounding_boxes(css(".tick")).map(box => box.x + box.width / 2.0 - plot.x)
   tab.point_at(css(".plot"), tick_x[2], 15.0)

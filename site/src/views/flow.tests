@@ -1,8 +1,8 @@
 import test_tabs { BrowserTab, css, open_tab }
-import ../reading {
-  Entry, dug_entries, entries, gold_text, grade_text, never_dug, number, text_by_keyboard,
-  tonnes_text, weight, with_fate,
+import ../testing/model {
+  Entry, dug_entries, entries, gold_text, grade_text, never_dug, tonnes_text, weight, with_fate,
 }
+import ../testing/reading { number, text_by_keyboard }
 
 with test_tabs
 

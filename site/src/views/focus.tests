@@ -1,6 +1,7 @@
 import test_tabs { BoundingBox, BrowserTab, css, open_tab, wait }
-import ../reading {
-  expect_in_frame, expect_in_window, expect_picked_in_window, open_on_phone, plan_view, scrolled,
+import ../testing/driving { open_on_phone, open_wide }
+import ../testing/layout {
+  expect_in_frame, expect_in_window, expect_picked_in_window, plan_view, scrolled,
 }
 
 with test_tabs
@@ -179,8 +180,7 @@ fn box_of_n9(tab: BrowserTab, level: Str) -> BoundingBox {
 }
 
 test "Tab pans a zoomed plan to each level in turn, and doesn't scroll the page" {
-  tab = open_tab("/")
-  tab.resize(1440, 900)
+  tab = open_wide("/")
   for _ in 0..3 { tab.click("Zoom in") }
   tab.focus("Plan of the pit")
   zoomed_width = plan_view(tab).width
@@ -238,8 +238,7 @@ test "in a window that's lower than the plan, Tab still shows each level's block
 }
 
 test "a click on a level doesn't pan, even just after a Tab" {
-  tab = open_tab("/")
-  tab.resize(1440, 900)
+  tab = open_wide("/")
   tab.click("Zoom in")
   tab.press_in("Show all", "tab")
 

@@ -1,12 +1,12 @@
 import test_tabs { BrowserTab, css, open_tab, wait }
 import ../made_up/mine { Mine, page_seed }
-import ../reading {
-  Terms, covers, dollars_text, drawn, entries, expect_picked_in_sight, grams, never_dug, number,
-  tonnes_text,
-}
 import ../rules/block { Place }
 import ../rules/geometry { Point, Polygon }
 import ../rules/parcel { Fate }
+import ../testing/driving { open_wide }
+import ../testing/layout { expect_picked_in_sight }
+import ../testing/model { Terms, dollars_text, entries, grams, never_dug, tonnes_text }
+import ../testing/reading { covers, drawn, number }
 
 with test_tabs
 
@@ -24,14 +24,8 @@ fn pick(tab: BrowserTab, level: Str, column: Int, row: Int) {
   wait(1s)
 }
 
-fn wide_tab() -> BrowserTab {
-  tab = open_tab("/")
-  tab.resize(1440, 900)
-  tab
-}
-
 test "a block that's picked shows its pieces, which add up to the whole" {
-  tab = wide_tab()
+  tab = open_wide("/")
   pick(tab, "second", 9, 5)
   pieces = entries().filter(it => it.block == "410-J6")
   expect tab.texts(css(".inspector h3")) == ["Block 410-J6"] and pieces.size == 3
@@ -59,7 +53,7 @@ fn stakes(tab: BrowserTab) -> List<Text> {
 }
 
 test "the close-up gives each misplaced piece's cost, and none before the block is dug" {
-  tab = wide_tab()
+  tab = open_wide("/")
   pick(tab, "second", 9, 5)
   expect stakes(tab) == ["63 t", "Cost $4,706", "551 t", "Cost $41,160"]
   tab.type("Survey day", "0")
@@ -68,7 +62,7 @@ test "the close-up gives each misplaced piece's cost, and none before the block 
 }
 
 test "the close-up gives a lucky piece's saving, and follows the cut-off and the prices" {
-  tab = wide_tab()
+  tab = open_wide("/")
   pick(tab, "second", 15, 5)
   tab.type("Gold price", "250")
   tab.type("Recovery", "60")
@@ -79,7 +73,7 @@ test "the close-up gives a lucky piece's saving, and follows the cut-off and the
       stake = dollars_text(piece.earning(Terms { cutoff, price: 250, recovery: 60 }).abs())
       if (piece.grade >= cutoff) != piece.is_milled {
         expected.extend([tonnes_text([piece]), "Cost {stake}"])
-      } else if piece.is_planned != piece.is_milled {
+      } else if piece.is_off_line() {
         expected.extend([tonnes_text([piece]), "Saved {stake}"])
       }
     }
@@ -89,7 +83,7 @@ test "the close-up gives a lucky piece's saving, and follows the cut-off and the
 }
 
 test "a block stays picked, with all of its pieces, when the filter leaves out its crew" {
-  tab = wide_tab()
+  tab = open_wide("/")
   tab.click("400-E9")
   tab.click("Mole")
   expect tab.has_text(css(".facts"), "Badger")
@@ -115,7 +109,7 @@ fn grams_text(amount: F64) -> Text {
 }
 
 test "the close-up draws its own level's lines, and colours its pieces by the cut-off" {
-  tab = wide_tab()
+  tab = open_wide("/")
   pick(tab, "second", 9, 5)
   expect drawn(tab, ".planned-line") == drawn(tab, ".bench-second .planned")
   expect drawn(tab, ".dug-line") == drawn(tab, ".bench-second .surveyed")
@@ -130,7 +124,7 @@ test "the close-up draws its own level's lines, and colours its pieces by the cu
 }
 
 test "the close-up follows the day, and shows no survey of a block that isn't dug" {
-  tab = wide_tab()
+  tab = open_wide("/")
   pick(tab, "second", 9, 5)
   expect tab.count(css(".dug-line")) == 1
   tab.type("Survey day", "5")
@@ -140,7 +134,7 @@ test "the close-up follows the day, and shows no survey of a block that isn't du
 
 test "the close-up closes by its button, Escape, its own block, bare ground or another level" {
   set_time_limit(120s)
-  tab = wide_tab()
+  tab = open_wide("/")
   for way in 0..5 {
     pick(tab, "second", 9, 5)
     expect tab.count(css(".inspector")) == 1
@@ -157,7 +151,7 @@ test "the close-up closes by its button, Escape, its own block, bare ground or a
 }
 
 test "the close-up doesn't cover its block" {
-  tab = wide_tab()
+  tab = open_wide("/")
   for (level, column) in [("first", 23), ("second", 2)] {
     tab.press("escape")
     pick(tab, level, column, 7)
@@ -174,7 +168,7 @@ test "on a small laptop, the close-up doesn't cover the block that the keyboard 
 }
 
 test "pointing names a block, and works when the plan is zoomed, where a drag picks nothing" {
-  tab = wide_tab()
+  tab = open_wide("/")
   tab.click("410 level")
   tab.click("Zoom in")
   wait(1s)
@@ -200,7 +194,7 @@ test "the keyboard can pick a block and walk to any other, but not out of the pi
 }
 
 test "the close-up gives the block's grade, and judges it by the cut-off" {
-  tab = wide_tab()
+  tab = open_wide("/")
   pick(tab, "first", 5, 9)
   expect entries().first_where(it => it.block == "420-F10")?.grade == 68
   expect tab.texts(css(".facts b")) == ["0.68 g/t"]
@@ -232,7 +226,7 @@ fn survey_on_show(tab: BrowserTab) -> List<Point> {
 
 test "the close-up shows no survey of the next block, if that has never been dug" {
   expect entries().first_where(it => it.block == "390-O10")?.day == never_dug
-  tab = wide_tab()
+  tab = open_wide("/")
   pick(tab, "fourth", 14, 10)
   names = survey_on_show(tab).map(point => Place.at(:fourth, point)?.name())
   expect names.has("390-O11") and not names.has("390-O10")
@@ -253,7 +247,7 @@ test "all along the digging face, the close-up shows the dug line just where the
   )
   expect not face.is_empty()
 
-  tab = wide_tab()
+  tab = open_wide("/")
   tab.type("Survey day", "{day}")
   for block in face {
     Place { level, column, row } = block.place

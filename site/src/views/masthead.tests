@@ -1,5 +1,7 @@
 import test_tabs { css, open_tab }
-import ../reading { dug_entries, expect_summary }
+import ../testing/layout { expect_no_overlap }
+import ../testing/model { dug_entries }
+import ../testing/reading { expect_summary }
 
 with test_tabs
 
@@ -22,8 +24,7 @@ test "a click at the end of Clear filters clears them, and doesn't open the guid
   )
   tab = open_tab("/?{query}")
   tab.resize(width, 800)
-  buttons = tab.bounding_boxes(css(".masthead button"))
-  for i, box in buttons { expect not buttons[..i].any(other => other.overlaps(box)) }
+  expect_no_overlap(tab.bounding_boxes(css(".masthead button")))
 
   clear = tab.bounding_box("Clear filters")
   tab.point_at("Clear filters", clear.width - 3.0, clear.height / 2.0)
@@ -48,9 +49,7 @@ test "at any width from 360 up, with any number of filters, nothing in the masth
   for width in 360..=1320 by 20 {
     tab.resize(width, 200)
     boxes = tab.bounding_boxes(css(".masthead :is(h1, p, button, input, .day)"))
-    for i, box in boxes {
-      expect 0.0 <= box.x and box.x + box.width <= F64(width)
-      expect not boxes[..i].any(other => other.overlaps(box))
-    }
+    expect boxes.all(box => 0.0 <= box.x and box.x + box.width <= F64(width))
+    expect_no_overlap(boxes)
   }
 }

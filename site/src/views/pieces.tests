@@ -1,8 +1,11 @@
 import csv
 import test_tabs { BrowserTab, css, open_tab, wait }
-import ../reading { Entry, Terms, dug_entries, expect_picked_in_sight, number, open_on_phone }
 import ../rules/crew { Shift }
 import ../rules/parcel { Fate, mistakes }
+import ../testing/driving { open_on_phone, open_wide }
+import ../testing/layout { expect_picked_in_sight }
+import ../testing/model { Entry, Terms, dug_entries }
+import ../testing/reading { number }
 
 with test_tabs
 
@@ -103,8 +106,7 @@ test "the table follows the level that's chosen" {
 fn whole_number(cell: Str) -> Int { cell.to_int() else panic("'{cell}' isn't a whole number") }
 
 test "a block's name finds it on the plan" {
-  tab = open_tab("/")
-  tab.resize(1440, 900)
+  tab = open_wide("/")
   name = wrongly_sent(dug_entries(), 80)[0].block
   tab.click(name)
   expect tab.texts(css(".inspector h3")) == ["Block {name}"] and tab.is_focused(css(".inspector"))
@@ -126,8 +128,7 @@ test "with nothing dug, the table says so and there's nothing to download" {
 }
 
 test "a block's name finds it even when the plan is zoomed in somewhere else" {
-  tab = open_tab("/")
-  tab.resize(1440, 900)
+  tab = open_wide("/")
   for _ in 0..2 { tab.click("Zoom in") }
   tab.click("420-F10")
   wait(1s)
@@ -146,8 +147,7 @@ test "a block's name finds it on a phone's zoomed plan" {
 }
 
 test "a block's name finds it again after the plan has been moved away" {
-  tab = open_tab("/")
-  tab.resize(1440, 900)
+  tab = open_wide("/")
   for _ in 0..2 { tab.click("Zoom in") }
   tab.click("420-F10")
   for _ in 0..12 { tab.press_in("Plan of the pit", "right") }

@@ -1,9 +1,10 @@
 import test_tabs { css, open_tab }
 import ../made_up/mine { Mine, page_seed }
-import ../reading { area_of, covers, drawn, dug_entries, entries, never_dug, verdict, with_fate }
 import ../rules/block { Place }
 import ../rules/geometry { Point, Polygon }
 import ../rules/parcel { Level }
+import ../testing/model { area_of, dug_entries, entries, never_dug, verdict, with_fate }
+import ../testing/reading { covers, drawn }
 
 with test_tabs
 

@@ -1,6 +1,9 @@
 import random
 import test_tabs { BrowserTab, css, open_tab, wait }
-import ../reading { Terms, bill, dollars_text, dug_entries, paste_over, shortfall }
+import ../testing/driving { paste_over }
+import ../testing/layout { expect_no_overlap }
+import ../testing/model { Terms, dollars_text, dug_entries, shortfall }
+import ../testing/reading { bill }
 
 with test_tabs
 
@@ -101,10 +104,8 @@ test "at any width, the longest messages are whole, cover nothing and move nothi
     expect panel == hinted.bounding_box(css(".money"))
     expect not refused.overflows_horizontally(css("html, .money, .refused"))
     boxes = refused.bounding_boxes(css(".bill, .field > *, .milling"))
-    for i, box in boxes {
-      expect panel.y <= box.y and box.y + box.height <= panel.y + panel.height
-      expect not boxes[..i].any(other => other.overlaps(box))
-    }
+    expect boxes.all(box => panel.y <= box.y and box.y + box.height <= panel.y + panel.height)
+    expect_no_overlap(boxes)
   }
 }
 

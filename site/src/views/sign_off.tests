@@ -1,5 +1,6 @@
 import test_tabs { BrowserTab, css, open_tab, wait }
-import ../reading { Entry, entries, expect_legible, percent_text, tonnes_text, weight, with_fate }
+import ../testing/layout { expect_legible }
+import ../testing/model { Entry, entries, percent_text, tonnes_text, weight, with_fate }
 
 with test_tabs
 

@@ -1,5 +1,7 @@
 import test_tabs { css, open_tab, wait }
-import ../reading { dug_entries, expect_summary, open_on_phone }
+import ../testing/driving { open_on_phone }
+import ../testing/model { dug_entries }
+import ../testing/reading { expect_summary }
 
 with test_tabs
 

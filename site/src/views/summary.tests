@@ -1,8 +1,10 @@
 import test_tabs { BrowserTab, css, open_tab }
-import ../reading {
-  Entry, Terms, bill, dollars_text, dug_entries, expect_summary, grade_text, paste_over,
-  percent_text, shortfall, tonnes_text, weight,
+import ../testing/driving { open_wide, paste_over }
+import ../testing/model {
+  Entry, Terms, dollars_text, dug_entries, grade_text, off_line, percent_text, shortfall,
+  tonnes_text, weight,
 }
+import ../testing/reading { bill, expect_summary }
 
 with test_tabs
 
@@ -77,7 +79,7 @@ test "the headline says so if the mill got richer rock than was planned, or the 
 test "the headline names the crew that strayed most, and its link shows just their rock" {
   tab = open_tab("/")
   crew = dug_entries().filter(it => it.excavator == "wombat" and it.shift == "night")
-  share = percent_text(crew.filter(it => it.is_planned != it.is_milled), crew)
+  share = percent_text(off_line(crew), crew)
   expect tab.has_text(css(".headline p"), "strayed most, with {share} of its rock")
   tab.click("Wombat on night shift")
   expect_summary(tab, crew, 80)
@@ -88,8 +90,6 @@ test "the crew that's named is the worst of those that are chosen" {
   tab = open_tab("/?excavator=mole")
   expect tab.texts(css(".headline button")) == ["Mole on night shift"]
 }
-
-fn off_line(dug: [Entry]) -> List<Entry> { dug.filter(it => it.is_planned != it.is_milled) }
 
 test "a crew is judged by the chosen level and day alone, and its link keeps both" {
   tab = open_tab("/?level=410&day=7")
@@ -107,8 +107,7 @@ test "a crew is judged by the chosen level and day alone, and its link keeps bot
 }
 
 test "each card's bar is divided as its tonnes are" {
-  tab = open_tab("/")
-  tab.resize(1440, 900)
+  tab = open_wide("/")
   widths = tab.bounding_boxes(css(".split-bar i")).map(box => box.width)
   expect (widths[0] / widths[1]).is_near(13_421.0 / 6260.0, 0.01)
   expect (widths[2] / widths[3]).is_near(13_756.0 / 20_065.0, 0.01)
@@ -132,7 +131,7 @@ fn stories() -> Map<Story, (Text, List<Entry>)> {
           story = Story {
             is_promised: chosen.any(it => it.day <= day and it.is_planned),
             is_fed: chosen.any(it => it.day <= day and it.is_milled),
-            has_strayed: chosen.any(it => it.day <= day and it.is_planned != it.is_milled),
+            has_strayed: chosen.any(it => it.day <= day and it.is_off_line()),
             is_one_crew: shift != "all" and excavator != "all",
           }
 
@@ -206,7 +205,7 @@ test "the costs follow every control, and match a plain model of what was left u
     dug.filter(it => not it.is_milled),
     dug.filter(it => it.is_milled),
     dug,
-    dug.filter(it => it.is_planned == it.is_milled),
+    dug.filter(it => not it.is_off_line()),
     off_line(dug),
   ].map(part => dollars_text(shortfall(part, terms))) else panic("there are five parts")
   expect costs(tab) == ["Cost {dumped}", "Cost {milled}"]

@@ -1,6 +1,7 @@
 import random
 import test_tabs { BrowserTab, css, open_tab, role, wait }
-import ../reading { covers, dug_entries, entries, expect_summary, tonnes_text }
+import ../testing/model { dug_entries, entries, tonnes_text }
+import ../testing/reading { covers, expect_summary }
 
 with test_tabs
 
