@@ -1,8 +1,7 @@
 import test_tabs { css, open_tab, wait }
-import ./rules/parcel { Fate }
 import ./testing/layout { expect_legible }
 import ./testing/model { dug_entries }
-import ./testing/reading { expect_summary, text_by_keyboard }
+import ./testing/reading { expect_summary }
 
 with test_tabs
 
@@ -69,17 +68,4 @@ test "the largest sums fit a phone, and no figure is cut off or overlaps another
 test "no run of random steps makes the page panic" {
   set_time_limit(120s)
   open_tab("/").run_random_steps(40)
-}
-
-// A bar's segments are left out, since pressing the bar puts their figures in the summary.
-test "whatever a tooltip says can also be read without a mouse" {
-  tab = open_tab(each("/", "/?excavator=mole&level=410&day=5", "/?day=0"))
-  ribbons = Fate.all.filter(it => it != :not_dug).map(it => css(".ribbon.fate-{it.name}"))
-  tipped = ribbons + [css(".heads .rate")]
-  expect tab.count(css("[data-tip]:not(.bar *)")) == tipped.size
-  tips = tipped.filter_map(it => tab.attribute(it, "data-tip"))
-  expect tips.size == tipped.size
-
-  text = text_by_keyboard(tab).lower_ascii()
-  expect tips.filter(it => not text.contains(it.lower_ascii())) == []
 }

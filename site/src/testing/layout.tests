@@ -67,3 +67,8 @@ pub fn expect_in_frame(tab: BrowserTab, box: BoundingBox) {
   expect tab.count(css(".inspector")) == 0
     or not block.overlaps(tab.bounding_box(css(".inspector")))
 }
+
+// Where the page puts what it has scrolled up to. On a wide page, that's below the masthead.
+pub fn top_of_view(width: Int) -> F64 {
+  if width < 1088 { 0.0 } else { 64.0 }
+}

@@ -70,6 +70,11 @@ pub fn with_fate(all: [Entry], cutoff: Int, fate: Str) -> List<Entry> {
   all.filter(entry => entry.verdict(cutoff) == fate)
 }
 
+// Ore that went to the dump and waste that went to the mill, heaviest first.
+pub fn wrongly_sent(dug: [Entry], cutoff: Int) -> List<Entry> {
+  dug.filter(it => (it.grade >= cutoff) != it.is_milled).sorted_by(it => -it.tonnes)
+}
+
 // The entries that didn't go where the plan sent them.
 pub fn off_line(dug: [Entry]) -> List<Entry> { dug.filter(entry => entry.is_off_line()) }
 

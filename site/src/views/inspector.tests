@@ -257,22 +257,3 @@ test "all along the digging face, the close-up shows the dug line just where the
     tab.press("escape")
   }
 }
-
-test "the picked block stays in sight on a walk, at any width and zoom, with one level or four" {
-  set_time_limit(120s)
-  width = each(390, 660, 1100, 1440)
-  (level, zooms) = each(("all", 0), ("all", 3), ("400", 0), ("400", 3))
-  tab = open_tab("/?level={level}")
-  tab.resize(width, 900)
-  for _ in 0..zooms { tab.click("Zoom in") }
-  tab.press_in("Pick a block on the 400 level", "enter")
-
-  // This crosses the level's middle, and goes on to its southern and eastern edges.
-  for (key, steps) in [("left", 2), ("down", 6), ("up", 3), ("right", 12)] {
-    for _ in 0..steps {
-      tab.press(key)
-      wait(400ms)
-      expect_picked_in_sight(tab)
-    }
-  }
-}

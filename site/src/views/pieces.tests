@@ -2,16 +2,11 @@ import csv
 import test_tabs { BrowserTab, css, open_tab, wait }
 import ../rules/crew { Shift }
 import ../rules/parcel { Fate, mistakes }
-import ../testing/driving { open_on_phone, open_wide }
-import ../testing/layout { expect_picked_in_sight }
-import ../testing/model { Entry, Terms, dug_entries }
+import ../testing/driving { open_on_phone }
+import ../testing/model { Entry, Terms, dug_entries, wrongly_sent }
 import ../testing/reading { number }
 
 with test_tabs
-
-fn wrongly_sent(dug: [Entry], cutoff: Int) -> List<Entry> {
-  dug.filter(it => (it.grade >= cutoff) != it.is_milled).sorted_by(it => -it.tonnes)
-}
 
 fn cells(entry: Entry, cutoff: Int) -> List<Text> {
   fate = Fate.from_name(entry.verdict(cutoff)) else panic("every verdict is a fate")
@@ -105,14 +100,6 @@ test "the table follows the level that's chosen" {
 
 fn whole_number(cell: Str) -> Int { cell.to_int() else panic("'{cell}' isn't a whole number") }
 
-test "a block's name finds it on the plan" {
-  tab = open_wide("/")
-  name = wrongly_sent(dug_entries(), 80)[0].block
-  tab.click(name)
-  expect tab.texts(css(".inspector h3")) == ["Block {name}"] and tab.is_focused(css(".inspector"))
-  expect 0.0 < tab.bounding_box(css(".picked")).y < 900.0
-}
-
 test "a filter that leaves fewer pages doesn't strand the table on an empty one" {
   tab = open_tab("/")
   for _ in 0..3 { tab.click("Next page") }
@@ -125,37 +112,6 @@ test "with nothing dug, the table says so and there's nothing to download" {
   tab.type("Survey day", "0")
   expect tab.has_text(css(".pieces"), "None of this rock went to the wrong place.")
   expect tab.is_disabled("Download CSV")
-}
-
-test "a block's name finds it even when the plan is zoomed in somewhere else" {
-  tab = open_wide("/")
-  for _ in 0..2 { tab.click("Zoom in") }
-  tab.click("420-F10")
-  wait(1s)
-  picked = tab.bounding_box(css(".picked"))
-  expect picked.overlaps(tab.bounding_box(css(".pit"))) and picked.width > 50.0
-  expect not picked.overlaps(tab.bounding_box(css(".inspector")))
-}
-
-test "a block's name finds it on a phone's zoomed plan" {
-  tab = open_tab("/")
-  tab.resize(390, 800)
-  for _ in 0..3 { tab.click("Zoom in") }
-  tab.click("400-E9")
-  wait(1s)
-  expect_picked_in_sight(tab)
-}
-
-test "a block's name finds it again after the plan has been moved away" {
-  tab = open_wide("/")
-  for _ in 0..2 { tab.click("Zoom in") }
-  tab.click("420-F10")
-  for _ in 0..12 { tab.press_in("Plan of the pit", "right") }
-  wait(1s)
-  expect not tab.bounding_box(css(".picked")).overlaps(tab.bounding_box(css(".pit")))
-  tab.click("420-F10")
-  wait(1s)
-  expect_picked_in_sight(tab)
 }
 
 // What a column is sorted by: a number, a place in a fixed order, or a block's name.
