@@ -237,3 +237,25 @@ test "in any low window, Tab to a level shows the block that it outlines" {
     expect_in_window(tab, css(".entry"), height)
   }
 }
+
+test "the close-up keeps clear of a level's entry, and of its own block once Tab has moved on" {
+  tab = open_wide("/")
+  tab.click("Zoom in")
+  tab.click("400-E9")
+  tab.focus("Plan of the pit")
+
+  // The 390 level is on the right of the picture, and the picked block is on its left.
+  for _ in 0..4 { tab.press("tab") }
+  expect tab.is_focused("Pick a block on the 390 level") and tab.count(css(".over.right")) == 0
+  tab.press("tab")
+  expect tab.count(css(".over.right")) == 1
+}
+
+test "the close-up changes sides if choosing its level puts its block under it" {
+  tab = open_wide("/")
+  tab.click("410-J6")
+  expect tab.count(css(".over.right")) == 0
+  tab.click("410 level")
+  expect tab.count(css(".over.right")) == 1
+  expect_picked_in_sight(tab)
+}
