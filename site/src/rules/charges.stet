@@ -6,6 +6,8 @@ import ./prices { Prices, Stake }
 import ./rock { Grade }
 import ./stakes { Stakes, staked }
 
+part proofs/charges
+
 // `cost` is that of the crew's digging mistakes, and `saved` is what its luck saved.
 pub data Charge { crew: Crew, cost: Stake, saved: Stake }
 
@@ -75,17 +77,4 @@ fn Charge.new(
   stakes = Stakes(own.apply(parcels), cutoff, prices)
   proof strayed_by_fate(parcels, own, cutoff, prices)
   Charge { crew, cost: stakes.by_digging(), saved: stakes.saved() }
-}
-
-pub proof fn strayed_by_fate(parcels: [Parcel], filter: Filter, cutoff: Grade, prices: Prices) {
-  spec kept = parcels.filter(p => filter.matches(p.level, p.dig()))
-  claim strayed(parcels, filter, cutoff, prices, false)
-    == staked(kept, cutoff, prices, :lost_by_digging)
-      + staked(kept, cutoff, prices, :waste_by_digging)
-  claim strayed(parcels, filter, cutoff, prices, true)
-    == staked(kept, cutoff, prices, :ore_rescued) + staked(kept, cutoff, prices, :waste_avoided)
-
-  if parcels.size > 0 {
-    strayed_by_fate(parcels[..parcels.size - 1], filter, cutoff, prices)
-  }
 }

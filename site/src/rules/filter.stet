@@ -5,6 +5,8 @@ import ./ledger { Ledger, holds, tally }
 import ./parcel { Dig, Fate, Level, Parcel }
 import ./rock { Grade, Measure }
 
+part proofs/filter
+
 pub table Chart | label: Str {
   level         | "Level"
   shift         | "Shift"
@@ -185,19 +187,6 @@ pub proof fn bars_add_up(
   }
 
   prove totals.of(fate).amount(measure)
-    == filter.without(chart).total(parcels, cutoff, fate, measure)
-}
-
-proof fn groups_add_up(
-  filter: Filter,
-  chart: Chart,
-  parcels: [Parcel],
-  cutoff: Grade,
-  fate: Fate,
-  measure: Measure,
-) {
-  require fate != :not_dug
-  claim chart.groups().sum(group => filter.only(group).total(parcels, cutoff, fate, measure))
     == filter.without(chart).total(parcels, cutoff, fate, measure)
 }
 

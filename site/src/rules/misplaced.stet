@@ -8,6 +8,8 @@ import ./parcel { Dig, Fate, Parcel, mistakes }
 import ./prices { Prices, Stake }
 import ./rock { Grade, Measure, Tonnes }
 
+part proofs/misplaced
+
 pub type Grams = Decimal(2)
 
 pub data Misplaced {
@@ -182,12 +184,6 @@ pub proof fn table_adds_up(
   }
 
   rows_split_by_fate(rows, measure)
-}
-
-proof fn rows_split_by_fate(rows: [Misplaced], measure: Measure) {
-  claim if every row in rows { mistakes.has(row.fate) } {
-    rows.sum(row => row.amount(measure)) == mistakes.sum(fate => listed(rows, fate, measure))
-  }
 }
 
 pub const headings: List<Text> = [
