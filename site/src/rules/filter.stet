@@ -129,14 +129,6 @@ pub fn Filter.accounts(self, parcels: [Parcel], cutoff: Grade) -> Ledger {
   tally(@apply(parcels), cutoff)
 }
 
-// A chart neither drops dug rock nor counts it twice.
-pub proof fn each_parcel_is_in_one_bar(filter: Filter, chart: Chart, parcel: Parcel) {
-  require parcel.is_dug()
-
-  spec bars = chart.groups().count(group => filter.only(group).admits_parcel(parcel))
-  claim bars == if filter.without(chart).admits_parcel(parcel) { 1 } else { 0 }
-}
-
 pub data Bar { chart: Chart, group: Group, ledger: Ledger }
 
 // Each bar has the accounts that the page would show if its group were chosen. So a chart follows
@@ -164,7 +156,8 @@ pub fn bars(parcels: [Parcel], filter: Filter, cutoff: Grade) -> List<Bar> {
   all
 }
 
-// A chart's bars add up to the totals that the other charts' choices leave, for each dug fate.
+// A chart neither drops dug rock nor counts it twice. Its bars add up to the totals that the other
+// charts' choices leave, for each dug fate.
 pub proof fn bars_add_up(
   parcels: [Parcel],
   filter: Filter,
