@@ -1,4 +1,5 @@
-// The scale of the waterfall, which runs between round numbers and needn't start at zero.
+// The scale of a chart's bars, for the waterfall and the crews. It runs between round numbers, and
+// needn't start at zero.
 
 pub data Scale { low: Int, high: Int } where low < high
 

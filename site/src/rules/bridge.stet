@@ -1,4 +1,5 @@
 // The bridge from a perfect feed for the mill, by way of the planned one, to the one that it got.
+// The page draws it as the waterfall.
 import ./ledger { Ledger }
 import ./parcel { Destination, fate_when }
 import ./rock { Measure, Rock }

@@ -22,7 +22,7 @@ li:not(.total) .tonnes { color: var(--muted-foreground); }
 
 .track { position: relative; align-self: stretch; }
 
-/* Each step is an arrow that points the way the grade moved. */
+/* Each step is an arrow that points the way that the grade, the gold or the dollars moved. */
 .track i {
   --point: min(0.45rem, 100%);
   position: absolute;

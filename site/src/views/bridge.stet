@@ -1,4 +1,5 @@
-// A waterfall chart of the mill's grade, gold or earnings, with a row for each thing that moved it.
+// The bridge is the waterfall chart of the mill's grade, gold or earnings. It has a row for each
+// thing that moved that.
 import ../dashboard
 import ../drawing/scale { Scale, unit_for }
 import ../rules/bridge { Stage }

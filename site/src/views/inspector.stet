@@ -1,4 +1,4 @@
-// A close-up of one block, with the pieces that the lines cut it into.
+// The inspector is the close-up of one block, with the pieces that the lines cut it into.
 import icons { Icon }
 import ../dashboard
 import ../drawing/paths { path_of, squares_of }
@@ -41,7 +41,7 @@ pub view Inspector(block: Block, bench: Bench) {
       </button>
     </header>
     <div class="overview">
-      <CloseUp block={block} bench={bench}/>
+      <BlockPicture block={block} bench={bench}/>
       <div class="facts">
         <b>{units.grade(block.grade)}</b>
         <span>
@@ -92,7 +92,7 @@ fn inspect_neighbour(east: Int, south: Int) {
   sight.show_picked_block()
 }
 
-view CloseUp(block: Block, bench: Bench) {
+view BlockPicture(block: Block, bench: Bench) {
   live corner = block.place.corner()
   live span = side + 2.0 * surround
 
