@@ -112,6 +112,7 @@ pub proof fn crews_add_up(parcels: [Parcel], filter: Filter, cutoff: Grade, pric
   claim all.sum(it => if filter.admits_crew(it.crew) { it.cost - it.saved } else { 0 })
     == Stage.planned.earnings(stakes) - Stage.received.earnings(stakes)
 
+  prove every crew: Crew { filter.admits_crew(crew) == is_kept(filter, crew) }
   sum_by_crew(
     all,
     it => if filter.admits_crew(it.crew) { it.cost - it.saved } else { 0 },
