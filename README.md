@@ -1,65 +1,26 @@
 # Ore Sent to Waste
 
-A dashboard for a made-up gold mine whose mill got poorer rock than the plan promised. It lays the
-planned and the surveyed digging lines over a grid of blocks, splits the blocks that they cross, and
-shows where ore was dumped, where waste was milled, and what each mistake cost.
+This dashboard explains why a made-up gold mine's mill got poorer rock than the plan promised. It
+shows where valuable rock was dumped, where worthless rock was milled, who was to blame and what it
+cost. It's a web page with no server, written in Stet.
 
-It's a web page with no server, written in Stet. Stet's pages are experimental, and this one has
-only been tried in Chromium.
+## What the words mean
 
-    stet run --watch      # serves it at http://127.0.0.1:8080, and needs Node 22.15 or later
-    stet test             # runs the tests, most of them in Chromium
-    stet test --scripts   # also checks a printout and high contrast
-    stet prove            # proves the claims
-    stet release          # writes the site to site/dist
+- A rock's **grade** is its grams of gold in a tonne, or g/t.
+- The **cut-off** is the least grade that's worth milling. Rock at or above it is **ore**, and the
+  rest is **waste**.
+- The pit has four **levels**, each a grid of **blocks** with names such as 410-J6. The page draws
+  them from above, as a plan.
+- The **planned line** encloses the rock that was meant for the mill. The **dug line**, which the
+  surveyors measured, encloses the rock that went there. The rest went to the dump.
+- The lines split a block into **pieces**. A piece that didn't go where it was planned to is **off
+  the line**.
+- A **crew** is one of the three excavators on one of the three shifts.
+- The mill's **feed** is the rock that it gets, and the **recovery** is the share of the feed's gold
+  that it gets out.
 
-## Using it
-
-- **Drag the cut-off,** the least grade that's worth milling, to see which mistakes were built into
-  the plan and which came from digging off the line.
-- **Set the gold price,** in whole dollars a gram from 20 to 300, **and the recovery,** in whole
-  percent from 50 to 100. They start at 100 and 90. While a field holds anything else, the figures
-  keep the last good value, and a message names it: "Enter whole dollars, 20 to 300. Using $31."
-- **Press a bar** for a level, a shift or an excavator to filter the page. Press it again to
-  let it go. Dug rock that a shift or an excavator leaves out is blank, as the legend then says.
-- **Pick a block** on the plan or in the table to see its pieces. The arrow keys move to the next,
-  and a zoomed plan follows. The page scrolls, if it must, until the outlined block is wholly in
-  the window, and clear of the masthead and the close-up.
-- **Tab to a level,** and the block that Enter would pick is outlined, and brought into sight too.
-- **Close the close-up** by a key from inside it, and the focus goes back to the name or the level
-  that last opened it. If the table no longer shows that name, it goes to the block's level. The
-  plan doesn't move, so when it's zoomed, its frame names the level that has the focus.
-- **Replay** the fifteen days of digging, or drag to one of them. A finger that scrolls the page
-  from this slider or the cut-off's leaves its value, and the table's page, as they were.
-- **Press a crew** to choose its shift and excavator, and again to let both go. Those two filters
-  mark the crews that match, and don't shorten the list or change its figures.
-- **Sign off a level** by "How much ore reached the mill", beside the crews or below them.
-- Further down are what moved the mill's grade, gold or earnings, where every tonne went, and a
-  table of misplaced pieces to download. The address keeps the filters, the cut-off, the day, the
-  price and the recovery, so it can be shared.
-- Any change of one of those puts the table back on page 1, with the same sorting and rows per page.
-- **Rest the mouse on a ribbon or a bar** for its tonnes. The tooltip closes if that figure changes,
-  as in a replay, and opens again when the mouse comes back.
-- **Print it, or use high contrast,** and the swatches and bars keep the plan's colours. There the
-  chosen bar has a ring, and the others aren't faded. A panel is kept on one sheet if it fits.
-
-## Limits
-
-- The least width is 360 px.
-- A window that's 340 px high has room for any block. In a lower one, a block that's zoomed all the
-  way in may not fit, and then its top shows.
-- Where the close-up is below the plan, as on a narrow phone, a low window shows the block first,
-  and the close-up may need a scroll. On a zoomed plan, the zoom buttons can cover part of a block.
-- A scroll that starts on the day's slider pauses a replay.
-- A pinch or a press on a slider moves it, even a press on the cut-off's handle.
-- The address takes the cut-off in hundredths, as in `cutoff=95`, and ignores `0.95`.
-- The waterfall's steps of gold are each rounded, so they may miss their total.
-- Four buttons drop the keyboard's focus when they're pressed: "Clear filters", a filter's own button
-  in the masthead, the headline's crew, and "Use the plan's 0.80".
-
-## What counts as what
-
-Rock at or above the cut-off is ore, and the rest is waste.
+Each dug piece meets one of eight fates. The four in bold are **mistakes**, and their pieces are
+**misplaced**. A mistake is the digging's if the piece is off the line, and otherwise the plan's.
 
 | Planned for | Went to | If it's ore | If it's waste |
 |-|-|-|-|
@@ -68,135 +29,214 @@ Rock at or above the cut-off is ore, and the rest is waste.
 | the dump | the mill | milled by luck | **milled by digging** |
 | the dump | the dump | **lost by the plan** | dumped |
 
-The brief left these open, so they're decisions:
+## Finding out why the mill got poorer rock
 
-- A block has one grade throughout, and is dug whole, by one excavator in one shift.
-- Pieces weigh whole tonnes, so the tonnages on the page add up exactly. Each is rounded up or down
-  so that the block's total is kept, and not always to the nearer tonne. So a sliver may count as
-  one tonne, or be dropped.
-- The summary, the flow and the waterfall give gold in grams under 1,000 g, and in kilograms from
-  there up. The table, the close-up and the download always give grams.
-- The plan's promise covers only the ground that's been dug, so that like is compared with like.
-- The planned lines were drawn for 0.80 g/t. Moving the cut-off judges them afresh, and doesn't
-  redraw them.
-- Rock in the ground has no crew yet, so only the level filters it.
-- A crew is one excavator on one shift. The headline names the one that strayed most, unless just
-  one is chosen.
-- Each step in the mill's grade depends on the steps before it. Their total doesn't.
+Start the page with `stet run --watch`, which needs Node 22.15 or later.
 
-## What it costs
+1. Open http://127.0.0.1:8080/. The headline says "The plan promised 2.00 g/t. The mill got
+   1.86 g/t."
+2. Scroll to "What moved the mill's grade". This chart is the **waterfall**, which goes in steps from
+   a perfect feed to the planned one, and on to the real one. The largest step after the plan's
+   promise is "Waste milled by digging", at +20,065 t and −0.15 g/t.
+3. The headline says that Wombat on night shift strayed most, with 11.0% of its rock off the line.
+   Press that name. From this crew the plan promised 1.83 g/t, and the mill got 1.40 g/t. Mistakes
+   cost $296,565, of which $33,400 is the plan's and $263,165 the digging's.
+4. Press 410-T7, the first block in the table at the foot of the page. The plan outlines it, and a
+   **close-up** shows its pieces. Digging sent 551 t of its waste to the mill, at a cost of $8,926.
+5. Drag the cut-off, under "What's worth milling?", from 0.80 to 1.00 g/t. More of the feed now
+   counts as waste, so the plan's mistakes cost $79,805 and the digging's $413,216.
 
-A tonne at the cut-off just pays for its milling, so milling costs cut-off × price × recovery a
-tonne. A piece's **stake** is its tonnes × the gap between its grade and the cut-off × price ×
-recovery, to the nearest dollar, halves up. Every total is a sum of these whole dollars.
+So the mill's rock was poorer mainly because crews dug outside the planned line, and took in waste.
 
-- Milled ore earns its stake, milled waste loses it, and the dump earns nothing.
-- A misplaced piece costs its stake, and a lucky one saves it.
-- Rock that hasn't been dug earns and costs nothing.
+## The rules
+
+### Rock
+
+- A block has one grade throughout, and is dug whole, by one crew.
+- Pieces weigh whole tonnes, so tonnages add up exactly. Each is rounded up or down to keep its
+  block's total, not always to the nearer tonne, so a sliver may count as one tonne or be dropped.
+- Rock that hasn't been dug is never lost, and earns and costs nothing. The plan's promise leaves it
+  out, so that like is compared with like.
+- The planned lines were drawn for 0.80 g/t. Another cut-off judges them afresh, and doesn't redraw
+  them.
+- The summary, the waterfall and the **flow**, which is "Where every tonne went", give gold in grams
+  under 1,000 g, and in kilograms from there up. The table, its download and the close-up always
+  give grams.
+- The waterfall shows grade, gold or dollars. Each step in grade depends on the steps before it,
+  though their total doesn't. No scale has to start at zero. When a feed earns less than nothing, a
+  line marks $0 and the side below it is shaded.
+
+### Money
+
+- A tonne at the cut-off just pays for its milling, so milling costs cut-off × price × recovery a
+  tonne, to the nearest cent.
+- A piece's **stake** is its tonnes × the gap between its grade and the cut-off × price × recovery,
+  to the nearest dollar. Halves round up, here and for milling. Every total is a sum of whole stakes.
+- Milled ore earns its stake, milled waste loses it, and the dump earns nothing. So a misplaced piece
+  costs its stake, and a lucky one saves it.
+- The price and the recovery change no tonnage, grade, gold or blame.
+
+### Crews
+
+- The headline names the crew with the largest share of its own rock off the line, unless just one
+  crew is chosen.
 - A crew's net cost is what its digging mistakes cost, less what its luck saved. No crew is charged
-  for the plan's mistakes. The highest comes first, and ties go by excavator and then by shift.
-- Price and recovery change no tonnage, grade, gold or blame.
+  for the plan's mistakes. The list starts with the highest, and ties go by excavator and then by
+  shift.
+- A chosen shift or excavator marks the crews that match, and doesn't shorten the list or change its
+  figures. With neither chosen, no crew is marked.
+- Pressing a crew chooses its shift and its excavator. If both are already chosen, it lets both go.
 
-The ticket left these open, so they're decisions:
+### Signing off a level
 
-- A field takes effect at each key, so typing 301 passes through a good price of 30, which its
-  message then names. Spaces around a number are ignored. An entry that's refused, or that gives the
-  value already in force, leaves the table on its page.
-- With no shift or excavator chosen, no crew is marked. With just one of them chosen, three are, and
-  pressing one of those chooses it.
-- Grade, Gold or Dollars isn't kept in the address, just as the plan's colouring isn't.
-- Like the grade's, the scales for gold and dollars needn't start at zero. When a feed earns less
-  than nothing, a line marks $0 and the side below it is shaded.
-
-## Signing off a level
-
-Each level has a row, top level first, and choosing a level leaves just its own.
+"How much ore reached the mill" is beside the crews or below them. Each level has a row there, top
+level first, and choosing a level leaves just its own.
 
 - A level's ore is all of its blocks at or above the cut-off, on either side of the lines, dug or not.
 - Each tonne of it is at the mill, lost or not dug yet, and the three add up exactly. Ore milled by
-  luck is at the mill. Waste is in none of them.
-- The figures follow the cut-off and the day. The shift, the excavator, the price and the recovery
-  don't change them.
-
-The ticket's cases are all of levels that are dug out, so these are decisions:
-
-- Ore that's still in the ground is never lost. It has its own figure, "not dug yet", which a row
-  shows only while there is some.
+  luck is at the mill. A row shows "not dug yet" only while there is some.
 - The share is of all the level's ore, so it starts at 0.0% and grows as the level is dug.
-- A row gives one figure for what's lost. Its bar splits that into the plan's and the digging's,
-  since the plan has a colour for each.
+- A row has one figure for what's lost, and its bar splits that into the plan's and the digging's.
+- Only the cut-off and the day change a row's figures.
 
-## The rules that it keeps
+### Choices
 
-These are proved for any blocks, filter, cut-off, day, price and recovery. The proofs say nothing of
-numbers too large for 64 bits, where the code panics.
+- Pressing a bar for a level, a shift or an excavator filters the page, and pressing it again lets it
+  go. Dug rock that a shift or an excavator leaves out is blank on the plan, as the legend then says.
+  Rock in the ground has no crew yet, so only the level filters it.
+- The cut-off runs from 0.40 to 1.40 g/t.
+- You can drag to any of the fifteen days of digging, or replay them. Choosing a day stops a replay,
+  and no other choice does.
+- The gold price is in whole dollars a gram from 20 to 300, and starts at 100. The recovery is in
+  whole percent from 50 to 100, and starts at 90.
+- A field takes effect at each key, and ignores spaces around a number. While it holds anything but
+  a good value, the figures keep the last good one, and a message names it. So typing 301 gives
+  "Enter whole dollars, 20 to 300. Using $30."
+- The address keeps the filters, the cut-off, the day, the price and the recovery, so it can be
+  shared. It doesn't keep the plan's colouring, or what the waterfall shows.
+- A change to any choice that the address keeps puts the table back on page 1, with the same sorting
+  and rows per page. An entry that's refused, or that gives the value in use, isn't a change.
+- A finger that scrolls the page from either slider leaves its value, and the table's page, as they
+  were.
 
-| Rule | What's proved | In site/src/rules/ |
-|-|-|-|
-| Every dug tonne goes to exactly one destination. | The mill's tonnes and gold are just those of the dug blocks' pieces inside the surveyed line, at any cut-off. The dump's are those of the pieces outside it, and together they're all that was dug. The plan's promise is the dug pieces inside the planned line. | totals.stet, ledger.stet |
-| Metal is conserved when blocks are split. | A block's pieces have all of its tonnes and gold, and no more. In the accounts, each piece appears once, with its own tonnes and destinations, and its block's level, grade and crew. | block.stet |
-| A piece weighs what its area does. | The lines cut a block into shapes, and those on the same sides of both lines make one piece. Each shape is counted once. A piece's weight is within a tonne of what its area weighs, and only a piece of under a tonne can be dropped. Cutting the shapes, measuring them and finding their sides of the lines are only tested. | block.stet, rock.stet |
-| Average richness is weighted by tonnage. | A total's grade is its gold over its tonnes, to the nearest 0.01 g/t. A total of 0 t has no grade. | rock.stet, ledger.stet |
-| Rock that hasn't been dug is never lost. | A block is in the ground until the day that it's dug. Lost ore is just the dug ore outside the surveyed line, and unwanted waste just the dug waste inside it. | block.stet, totals.stet |
-| Blame goes to the right party. | A mistake is the plan's if the rock went where it was planned to, and the digging's if it didn't. The crew that's found has the largest share of its own rock off the line, and one is found whenever any strayed. Naming it in the headline is only tested. | totals.stet, parcel.stet, finding.stet |
-| The explanation leaves nothing over. | Each of the waterfall's steps, from a perfect feed to the real one, has just the rock that its label names, and changes the feed's tonnes and gold by just that. The flow's ore, waste, mill and dump have the same totals as the accounts. | bridge.stet, ../drawing/ribbons.stet |
-| A filter keeps just the chosen rock. | It keeps all the dug rock that matches every choice, all the rock in the ground on the chosen levels, and nothing else. | filter.stet |
-| A bar chart counts nothing twice. | Each level, shift and excavator has one bar, with just its own dug rock. A chart's bars add up to the tonnes and gold that the page would show with that chart's filter off. The cut-off's chart is only tested. | filter.stet |
-| The table agrees with the summary. | Every row is a misplaced piece of a chosen block that had been dug. Under each of the four mistakes the rows add up to the summary's tonnes and gold, and so in all to the ore lost and the waste milled. | misplaced.stet |
-| The download has the table's numbers. | The file has the headings and one line for each row that it's given, and every number reads back exactly. | misplaced.stet |
-| Gold that's there is never shown as zero. | A total of gold is written as zero only if it is zero. Under 1,000 g it's written exactly, in grams, and from there up in kilograms. The rounding of kilograms, and that the summary, the flow and the waterfall write their gold this way, are only tested. | ../units.stet |
-| Money is rounded once. | A dug piece's stake is the rule's amount to the nearest dollar, and the cost of milling is to the nearest cent, both with halves up. | prices.stet |
-| The dollars add up exactly. | Each of the summary's and the cards' costs is the sum of the stakes of just its own misplaced pieces, and each row of the table costs its own stake. The cost of mistakes is the same in all three, and is what all the ore would earn less what the mill's feed earns. Each of the waterfall's three feeds earns its ore's stakes less its waste's, and each step changes that by just its own rock's. | balance.stet, stakes.stet, misplaced.stet |
-| A crew pays only for its own digging. | Each of the nine crews is listed once. Its mistakes and its luck are the stakes of just its own rock that went off the line on the chosen levels. For the crews that match the filter, mistakes less luck comes to what the plan's promise earns less what the mill's feed earns. Working out each crew's net cost, which sets the list's order, is only tested. So are marking and pressing a crew. | charges.stet, balance.stet |
-| Rock that hasn't been dug earns and costs nothing. | Its stake is zero, and the stakes under each fate are the same without it. | prices.stet, balance.stet |
-| A level's row adds up to its ore. | Each level has one row, top first, or just the chosen level has. Its ore is the tonnes of its whole blocks at or above the cut-off, on any day. What's at the mill is just the dug ore that went there, what's lost is just the dug ore that went to the dump, and the rest is the ore in blocks that hadn't been dug. The three add up to its ore exactly. The share, the bar, and that the panel is given every crew's rock are only tested. | sign_off.stet |
-| Prices change no rock. | The accounts of tonnes, gold and blame are never given a price, and the table's tonnes and gold agree with them at any price. | ledger.stet, misplaced.stet |
+### Blocks and the keyboard
 
-The proofs start from the shapes that a block was cut into, and stop at the figures that the views
-are given. One thing is checked as the page runs: a block whose shapes have no area, or no finite
-one, panics and isn't weighed. These are only tested:
+- Pick a block on the plan or in the table to open its close-up. The arrow keys move to the next
+  block. If they must, a zoomed plan pans and the page scrolls until the outlined block is wholly in
+  the window, and clear of the close-up and of the **masthead** at the top of the page.
+- Tab to a level outlines the block that Enter would pick, and brings it into sight too.
+- Only a change of level resets the zoom. Choosing a level closes the close-up of a block on another.
+- When a key closes the close-up from inside it, the focus goes back to the name or the level that
+  last opened it. If the table no longer shows that name, it goes to the block's level. The plan
+  doesn't move, so when it's zoomed, its frame names the level that has the focus.
 
-- **The geometry,** which uses floating point: where a line cuts a block, whether a point is inside
-  a line, and a shape's area. Tests use shapes worked out by hand, and a model that measures a block
-  in thin strips and shares no code with the geometry (site/src/rules/strips.tests). Every piece of
-  every block in the mine is compared with that model, and so are blocks under generated lines.
-- **The made-up mine,** including that no two blocks share a place or a name.
-- **The way from the controls to the rules:** the address, what the two fields accept, what pressing
-  a bar or a crew chooses, and that each view passes on the chosen filter, day, cut-off and prices.
-- **The table's sorting and paging,** which controls turn it back to page 1, that it gives all of
-  its rows to the download, and the words in the file.
-- **All that the page shows,** including the headline's wording, how dollars are written, which
-  pieces the close-up puts a price on, the gold that it gives for the whole block, and that the page
-  takes its averages from the proved function. Page tests read back the figures, the labels, the
-  shapes on the plan and the charts' shapes, and compare them with a plain model in
-  site/src/reading.tests. That model starts from the same split blocks, which the strips check.
-- **That a figure is for the choices on show:** the dollars are for the price and recovery that the
-  fields or their messages give, and no tooltip keeps an old figure.
-- **Paper and high contrast,** by test/print_and_contrast.mjs. In six scenes, each swatch and bar has
-  its colour, and each label but a disabled button's has a contrast of 4.5 or more. High contrast is
-  Chromium's imitation of it, and the paper is its PDF. Where sheets break has only been looked at.
-- **Phones and keyboards:** that the picked block stays in sight at four widths and in five low
-  windows, that nothing in the masthead overlaps from 360 px up, that a scroll by a finger changes
-  no figure, and that no figure needs a mouse. Also that the keyboard never loses the focus by
-  opening or closing the close-up, that the focus is then in the window, and that Tab shows each
-  level's block. A crew keeps the focus when it's pressed or the list is reordered, and the largest
-  sums and the levels' rows fit a width of 360, where the table scrolls sideways. The focus's
-  outlines have only been looked at. Touch is Chromium's imitation of it, and no real phone or
-  screen reader has been tried.
+### Tooltips, paper and high contrast
 
-## The code
+- Resting the mouse on a ribbon of the flow, or on a bar, gives its tonnes. The tooltip closes if
+  that figure changes, as in a replay, and opens again when the mouse comes back.
+- On paper and in high contrast, the swatches and bars keep the plan's colours. The chosen bar has a
+  ring, and the others aren't faded. A panel is kept on one sheet if it fits.
 
-In site/src/, rules/ has the accounts and the geometry, made_up/ invents the mine from a fixed seed,
-and drawing/ lays out paths and charts. None of those has any state. dashboard.stet holds what the
-person has chosen, and views/ draws it. views/focus.stet moves the keyboard's focus and scrolls the
-page, and views/tips.stet closes an old tooltip, both by the browser's own API. rules/totals.stet and
-rules/balance.stet only state claims, and rules/proofs/ has the longer lemmas.
+## Limits
 
-The page uses Stet's look, data table, zoomable, dialog, tooltips and icons. It leaves out:
+- Stet's pages are experimental, and this one has only been tried in Chromium, with its imitations
+  of touch and high contrast. No real phone or screen reader has been tried.
+- The least width is 360 px, where the table scrolls sideways.
+- A window that's 340 px high has room for any block. In a lower one, a block that's zoomed all the
+  way in may not fit, and then its top shows.
+- Where the close-up is below the plan, as on a narrow phone, a low window shows the block first,
+  and the close-up may need a scroll.
+- On a zoomed plan, the zoom buttons can cover part of a block.
+- A scroll that starts on the day's slider pauses a replay.
+- A pinch or a press on a slider moves it, even a press on the cut-off's handle.
+- The address takes the cut-off in hundredths, as in `cutoff=95`. It ignores `0.95`, like any other
+  value that it can't use, and gives no message.
+- The waterfall's steps of gold are each rounded, so they may miss their total.
+- Four buttons drop the keyboard's focus when they're pressed: "Clear filters", a filter's own button
+  in the masthead, the headline's crew, and "Use the plan's 0.80".
 
-- widgets/range_slider, which has two thumbs where the cut-off and the day each need one.
-- widgets/tabs, since the plan's two colourings are one picture and not two panels, and so are the
-  waterfall's Grade, Gold and Dollars. Both use the look's segmented buttons.
-- extra/data_table for the waterfall, the crews, the levels' ore and a block's pieces, whose few
-  rows are parts of a drawing and have an order that can't be chosen. Each crew's row is also one
-  button.
+## What is proved
+
+These hold for any blocks, filter, cut-off, day, price and recovery. The proofs start from the shapes
+that a block was cut into, and stop at the figures that the views are given. They say nothing of
+numbers too large for 64 bits, where the code panics. The files are in site/src/rules/.
+
+| What is proved | Where |
+|-|-|
+| Every dug tonne goes to exactly one destination. The mill has just the tonnes and gold of the dug pieces inside the dug line, and the dump has the rest. The plan's promise is just the dug pieces inside the planned line. | totals.stet, ledger.stet |
+| Splitting a block neither makes nor loses rock or gold. Each piece is in the accounts once, with its own tonnes and destinations, and its block's level, grade and crew. | block.stet |
+| Each shape that the lines cut is counted once, and those on the same sides of both lines make one piece. A piece is within a tonne of what its area weighs, and only one of under a tonne can be dropped. | block.stet, rock.stet |
+| An average grade is the gold over the tonnes, to the nearest 0.01 g/t. A total of 0 t has no grade. | rock.stet, ledger.stet |
+| A block is in the ground until the day that it's dug, and until then it's in no loss and no sum of money. Lost ore, milled waste and the blame for each follow the table of fates. | block.stet, parcel.stet, totals.stet, prices.stet, balance.stet |
+| Each step of the waterfall has just the rock that its label names, and changes the feed's tonnes, gold and earnings by just that rock's. Each of its three feeds earns its ore's stakes less its waste's. | bridge.stet, balance.stet |
+| The flow's ore, waste, mill and dump have the same totals as the accounts. | ../drawing/ribbons.stet |
+| A filter keeps all the dug rock that matches every choice, all the rock in the ground on the chosen levels, and nothing else. | filter.stet |
+| Each level, shift and excavator has one bar, with just its own dug rock. A chart's bars add up to the tonnes and gold that the page would show with that chart's filter off. | filter.stet |
+| Every row of the table is a misplaced piece of a chosen block that had been dug, and costs its own stake. At any price, the rows under each mistake add up to the summary's tonnes and gold, which are never given a price. | misplaced.stet, ledger.stet |
+| The download has the headings and one line for each row that it's given, and every number reads back exactly. | misplaced.stet |
+| The function that writes a total of gold picks the right unit, is exact in grams, and writes zero only for zero. | ../units.stet |
+| A stake and the cost of milling follow their formulas, and are rounded once. | prices.stet |
+| Each cost in the summary and on its two cards is the sum of just its own pieces' stakes. The cost of mistakes is the same in the summary, the cards and the table, and is what all the ore would earn less what the mill's feed earns. | balance.stet, stakes.stet |
+| No crew has a larger share off the line than the one that's found, and one is found just when any strayed. | finding.stet |
+| Each crew is listed once, with the stakes of just its own rock that went off the line on the chosen levels. For the crews that match the filter, mistakes less luck comes to what the plan's promise earns less what the mill's feed earns. | charges.stet, balance.stet |
+| The sign-off's rows, their order, and each one's ore and its three parts follow the rules above. | sign_off.stet |
+
+One thing is checked as the page runs. A block whose shapes have no area, or no finite one, panics
+and isn't weighed.
+
+## What is only tested
+
+- **The geometry** uses floating point to cut a block into shapes, measure them and find their sides
+  of the lines. Tests use shapes worked out by hand. They also compare every piece in the mine, and
+  blocks under generated lines, with a model that measures in thin strips and shares no code with
+  the geometry (site/src/rules/strips.tests).
+- **The made-up mine** is tested, including that no two blocks share a place or a name.
+- **The controls** are tested: the address, the two fields, pressing a bar or a crew, and the table's
+  sorting and paging. So is that each view passes on the choices that are on show, that the download
+  is given every row, and that the sign-off is given every crew's rock.
+- **Some figures** have no proof. They are the cut-off's chart, a crew's net cost, which sets the
+  list's order, a level's share and its bar, the rounding of kilograms, and the close-up's gold for a
+  whole block.
+- **All that the page shows** is tested. That includes the words in the headline and the download,
+  how dollars are written, which crews are marked, which pieces the close-up puts a price on, that
+  averages and gold come from the proved functions, and that no tooltip keeps an old figure. Page
+  tests read back the figures, labels and shapes, and compare them with a plain model
+  (site/src/testing/model.tests). It starts from the same split blocks, which the strips check.
+- **Paper and high contrast** are tested in six scenes, by test/print_and_contrast.mjs. Each swatch
+  and bar has its colour, and each label but a disabled button's has a contrast of 4.5 or more. The
+  paper is Chromium's PDF. Where sheets break has only been looked at.
+- **The layout** is tested. The picked block stays in sight at four widths and in five low windows,
+  nothing in the masthead overlaps, and the largest sums and the levels' rows fit the least width.
+- **Touch and the keyboard** are tested against the rules above, and no figure needs a mouse. Opening
+  or closing the close-up leaves the focus in the window. A crew keeps the focus when it's pressed or
+  the list is reordered. The focus's outlines have only been looked at.
+
+## Working on the code
+
+    stet test             # runs the tests, most of them in Chromium
+    stet test --scripts   # also checks a printout and high contrast
+    stet prove            # proves the claims
+    stet release          # writes the site to site/dist
+
+The code calls the waterfall the **bridge**, the close-up the **inspector**, a level's blocks and
+lines a **bench**, and the dug line the **surveyed** one. A **parcel** is a piece as the accounts see
+it on one day.
+
+| In site/src/ | What it does |
+|-|-|
+| rules/ | It has the accounts, the geometry and their claims. totals.stet and balance.stet only state claims, and proofs/ has the helping lemmas. |
+| made_up/ | It invents the mine from a fixed seed. |
+| drawing/ | It lays out paths and charts. Like the two above, it has no state. |
+| dashboard.stet | It holds what the person has chosen, which address.stet keeps in the address. |
+| views/ | It draws the page. By the browser's own API, focus.stet moves the keyboard's focus, sight.stet pans the plan and scrolls the page, and tips.stet closes an old tooltip. |
+| testing/ | It has the page tests' plain model, and their helpers to open, read and measure the page. |
+
+The page uses Stet's look, data table, zoomable, dialog, tooltips and icons. It leaves out three
+parts.
+
+- widgets/range_slider has two thumbs, where the cut-off and the day each need one.
+- widgets/tabs is for panels, but the plan's two colourings are one picture, and so are the
+  waterfall's three measures. Both use the look's segmented buttons.
+- extra/data_table isn't used for the waterfall, the crews, the levels' ore or a block's pieces.
+  Their few rows are parts of a drawing, in an order that can't be chosen, and each crew's row is
+  one button.

@@ -1,9 +1,29 @@
 import test_tabs { css, open_tab, wait }
 import ./testing/layout { expect_legible }
 import ./testing/model { dug_entries }
-import ./testing/reading { expect_summary }
+import ./testing/reading { bill, expect_summary }
 
 with test_tabs
+
+test "the example in README.md runs as shown" {
+  tab = open_tab("/")
+  expect tab.texts(css(".headline h2")) == ["The plan promised 2.00 g/t. The mill got 1.86 g/t."]
+  expect tab.texts(css(".stage-waste_taken > :not(.track)"))
+    == ["Waste milled by digging", "+20,065 t", "−0.15 g/t"]
+  expect tab.has_text(css(".headline p"), "Wombat on night shift strayed most, with 11.0%")
+
+  tab.click("Wombat on night shift")
+  expect tab.texts(css(".headline b")) == ["1.83 g/t", "1.40 g/t"]
+  expect bill(tab) == "Mistakes cost $296,565: $33,400 by the plan and $263,165 by digging."
+
+  expect tab.texts(css(".pieces .link"))[0] == "410-T7"
+  tab.click("410-T7")
+  expect tab.texts(css(".inspector li:has(.fate-waste_by_digging) > *"))
+    == ["Waste milled by digging", "551 t", "341.62 g", "Cost $8,926"]
+
+  tab.type("Cut-off", "100")
+  expect bill(tab) == "Mistakes cost $493,021: $79,805 by the plan and $413,216 by digging."
+}
 
 test "a link to the page shows the same figures" {
   tab = open_tab("/")
