@@ -112,7 +112,6 @@ pub proof fn crews_add_up(parcels: [Parcel], filter: Filter, cutoff: Grade, pric
   claim all.sum(it => if filter.admits_crew(it.crew) { it.cost - it.saved } else { 0 })
     == Stage.planned.earnings(stakes) - Stage.received.earnings(stakes)
 
-  prove every crew: Crew { filter.admits_crew(crew) == is_kept(filter, crew) }
   sum_by_crew(
     all,
     it => if filter.admits_crew(it.crew) { it.cost - it.saved } else { 0 },
@@ -126,6 +125,11 @@ pub proof fn crews_add_up(parcels: [Parcel], filter: Filter, cutoff: Grade, pric
   strayed_by_crew(parcels, filter, cutoff, prices, false)
   strayed_by_crew(parcels, filter, cutoff, prices, true)
   strayed_by_fate(parcels, filter, cutoff, prices)
+
+  // Without this, the search for a proof is long.
+  prove all.sum(it => if filter.admits_crew(it.crew) { it.cost - it.saved } else { 0 })
+    == strayed(parcels, filter, cutoff, prices, false)
+      - strayed(parcels, filter, cutoff, prices, true)
 }
 
 // However rich the rock in the ground is, every sum of money is the same without it.
